@@ -155,7 +155,9 @@ fn River.board(edit self, rider: Animal, carrier: Animal) {
   spec before = @carriers
   @carriers[Int(rider)] = carrier
   prove load_on(@carriers, carrier) == load_on(before, carrier) + rider.weight
-  prove every other: Animal { other == carrier or load_on(@carriers, other) <= load_on(before, other) }
+  prove every other: Animal {
+    other == carrier or load_on(@carriers, other) <= load_on(before, other)
+  }
 }
 
 // Moves an animal through the water, which takes it off any back that it was on.

@@ -1,6 +1,4 @@
-import ./events { Deed }
-
-fn act(doer: Animal, deed: Deed, other: Animal) -> Event { :act(Act { doer, deed, other }) }
+import ./staging { act }
 
 fn river_after(events: [Event]) -> River {
   var river = River()
