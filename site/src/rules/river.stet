@@ -9,12 +9,12 @@ import ./stretches { Stretch }
 pub const reach = 5
 
 // What each deed gains or costs, in lengths.
-const rescue_cost = 2
+const rescue_cost = 1
 const push_cost = 1
 const push_gain = 3
-const abandon_gain = 3
+const abandon_gain = 2
 const ditch_gain = 2
-const spring_gain = 4
+const spring_gain = 3
 const dunking_cost = 2
 const struggle_cost = 4
 

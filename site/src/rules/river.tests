@@ -45,11 +45,11 @@ fn distances(events: [Event]) -> (Int, Int) {
 test "what each deed gains and costs" {
   aboard = act(:fox, :ride, :bear)
   expect distances([aboard, :swim, act(:fox, :thank, :bear)]) == (9, 9)
-  expect distances([aboard, :swim, act(:fox, :spring, :bear)]) == (13, 7)
+  expect distances([aboard, :swim, act(:fox, :spring, :bear)]) == (12, 7)
   expect distances([aboard, :swim, act(:bear, :ditch, :fox)]) == (7, 11)
   expect distances([act(:fox, :push, :bear)]) == (-1, 3)
-  expect distances([:snag(:bear), act(:fox, :rescue, :bear)]) == (-2, 0)
-  expect distances([:snag(:bear), act(:fox, :abandon, :bear), :struggle(:bear)]) == (3, -4)
+  expect distances([:snag(:bear), act(:fox, :rescue, :bear)]) == (-1, 0)
+  expect distances([:snag(:bear), act(:fox, :abandon, :bear), :struggle(:bear)]) == (2, -4)
 }
 
 test "whatever is tried, no back has too much on it" (events: List<Event>) {

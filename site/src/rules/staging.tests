@@ -1,8 +1,10 @@
 // Helpers for tests that set up a race by hand.
+import random
 import ./almanac { Almanac }
 import ./animals { Animal }
 import ./chronicle { Chronicle }
 import ./events { Act, Deed, Event }
+import ./race { Race }
 
 pub fn act(doer: Animal, deed: Deed, other: Animal) -> Event { :act(Act { doer, deed, other }) }
 
@@ -13,3 +15,13 @@ pub fn chronicle_of(events: [Event]) -> Chronicle {
 }
 
 pub fn almanac_of(events: [Event]) -> Almanac { Almanac(chronicle_of(events), 2027) }
+
+// A whole race, in which the seed also picks the hero's moves.
+pub fn random_race(hero: Animal, seed: Int) -> Race {
+  var race = Race(hero, seed), luck = random.new(seed)
+  while not race.is_over {
+    race.play(luck.choice(race.moves()) else panic("the hero can always keep on"))
+  }
+
+  race
+}
