@@ -15,6 +15,7 @@ pub fn Chronicle.new() -> Chronicle { Chronicle { verses: [], rivers: [River()] 
 
 pub fn Chronicle.river(self) -> River { @rivers[@verses.size] }
 
+// allow(slow-guard): The only loop in the `require` is over the twelve animals.
 pub fn Chronicle.write(edit self, event: Event) {
   require @river().allows(event)
   claim @verses == old @verses + [event]
@@ -42,7 +43,13 @@ pub fn Chronicle.last_deed(self, giver: Animal, receiver: Animal, end: Int) -> I
 pub type Feeling = grateful | indifferent | bitter
 
 // An animal goes by the last thing that the other did to it, so a grudge can be mended.
-pub fn Chronicle.feeling(self, animal: Animal, toward: Animal) -> Feeling {
-  verse = @last_deed(toward, animal, @verses.size) else return :indifferent
+pub fn Chronicle.feeling_before(self, end: Int, animal: Animal, toward: Animal) -> Feeling {
+  require 0 <= end <= @verses.size
+
+  verse = @last_deed(toward, animal, end) else return :indifferent
   if @verses[verse] is :act(act) and act.deed.is_betrayal { :bitter } else { :grateful }
+}
+
+pub fn Chronicle.feeling(self, animal: Animal, toward: Animal) -> Feeling {
+  @feeling_before(@verses.size, animal, toward)
 }

@@ -1,0 +1,125 @@
+// How an animal's conduct becomes the character of its year.
+import ./almanac { Almanac }
+import ./animals { Animal }
+import ./chronicle { Chronicle, Feeling }
+import ./events { Deed }
+import ./evidence
+
+// The greater a quality's `mark`, the sooner the almanac mentions it. An animal is known more for
+// what it did than for what was done to it.
+pub table Quality | mark: u8 {
+  forgiving       | 14
+  faithless       | 13
+  vengeful        | 12
+  ruthless        | 11
+  cunning         | 10
+  brave           | 10
+  generous        | 10
+  triumphant      | 9
+  driven          | 9
+  loyal           | 8
+  encouraging     | 8
+  serene          | 8
+  gracious        | 7
+  dependable      | 6
+  resourceful     | 5
+  wary            | 5
+  steady          | 5
+  stubborn        | 4
+  guarded         | 4
+  trusting        | 4
+  lucky           | 3
+  beloved         | 3
+  respected       | 2
+  eager           | 1
+  moderate        | 1
+  unhurried       | 1
+}
+
+pub data Trait { quality: Quality, verses: List<Int> }
+
+// The same deed means something else when it answers a kindness or a wrong.
+pub table quality_of_doer(deed: Deed, feeling: Feeling) -> Quality {
+  :abandon or :ditch or :spring | :bitter   => :vengeful
+  :abandon or :ditch            | :grateful => :faithless
+  :rescue or :carry or :push    | :grateful => :loyal
+  :rescue or :carry or :push    | :bitter   => :forgiving
+  :ride                         | _         => :resourceful
+  :carry                        | _         => :generous
+  :rescue                       | _         => :brave
+  :push                         | _         => :encouraging
+  :thank                        | _         => :gracious
+  :abandon                      | _         => :driven
+  :ditch                        | _         => :ruthless
+  :spring                       | _         => :cunning
+}
+
+table quality_of_other(deed: Deed) -> Quality {
+  :ride             => :dependable
+  :carry            => :trusting
+  :rescue           => :lucky
+  :push             => :beloved
+  :thank            => :respected
+  :abandon          => :guarded
+  :ditch or :spring => :wary
+}
+
+table quality_of_rank(rank: Int) -> Quality? {
+  0      => :triumphant
+  1..=3  => :eager
+  4..=7  => :moderate
+  8..=10 => :unhurried
+  11     => :serene
+  else   => none
+}
+
+// What one verse says about an animal. Getting snagged is only bad luck, and says nothing.
+fn quality_in(chronicle: Chronicle, verse: Int, animal: Animal) -> Quality? {
+  require 0 <= verse < chronicle.verses.size
+  claim if result is some(quality) { evidence.shows(chronicle, verse, animal, quality) }
+
+  match chronicle.verses[verse] {
+    :act(act) if act.doer == animal =>
+      quality_of_doer(act.deed, chronicle.feeling_before(verse, animal, act.other))
+    :act(act) if act.other == animal => quality_of_other(act.deed)
+    :keep_on(it) if it == animal => :steady
+    :struggle(it) if it == animal => :stubborn
+    :land(it, rank) if it == animal => quality_of_rank(rank)
+    else => none
+  }
+}
+
+fn trait_of(chronicle: Chronicle, animal: Animal, quality: Quality) -> Trait {
+  claim result.quality == quality
+  claim every verse in result.verses { evidence.shows(chronicle, verse, animal, quality) }
+  claim every verse in 0..chronicle.verses.size {
+    if quality_in(chronicle, verse, animal) == quality { result.verses.has(verse) }
+  }
+
+  var verses = List<Int>()
+  for verse in 0..chronicle.verses.size {
+    if quality_in(chronicle, verse, animal) == quality { verses.push(verse) }
+  }
+
+  Trait { quality, verses }
+}
+
+// The traits of an animal's year, with the strongest first.
+pub fn character(almanac: Almanac, animal: Animal) -> List<Trait> {
+  claim not result.is_empty()
+  claim every found in result {
+    not found.verses.is_empty() and every verse in found.verses {
+      evidence.shows(almanac.chronicle, verse, animal, found.quality)
+    }
+  }
+
+  // There is always a trait, since even an animal that did nothing else has landed.
+  spec landing = almanac.landing(animal)
+  spec quality_of_landing = quality_in(almanac.chronicle, landing, animal) else :steady
+  prove trait_of(almanac.chronicle, animal, quality_of_landing).verses.has(landing)
+
+  Quality.all
+    .map(quality => trait_of(almanac.chronicle, animal, quality))
+    .filter(found => not found.verses.is_empty())
+    .sorted_by(found => -Int(found.quality.mark) * (found.verses.size + 1))
+}

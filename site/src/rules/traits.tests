@@ -1,0 +1,40 @@
+import ./events { Event }
+import ./staging { act, almanac_of }
+
+fn traits_of(events: [Event], animal: Animal) -> List<(Quality, List<Int>)> {
+  character(almanac_of(events), animal).map(found => (found.quality, found.verses))
+}
+
+test "an animal that did nothing is still known by how it landed" {
+  // Verse 0 is the swim, and the Elk lands first and the Otter last.
+  expect traits_of([:swim], :elk) == [(:triumphant, [1])]
+  expect traits_of([:swim], :otter) == [(:serene, [12])]
+}
+
+test "a deed marks both animals, and doing it twice counts for more" {
+  events = [
+    :snag(:hare),
+    :snag(:duck),
+    act(:fox, :rescue, :hare),
+    act(:fox, :rescue, :duck),
+    act(:mouse, :ride, :fox),
+    act(:fox, :ditch, :mouse),
+  ]
+
+  expect traits_of(events, :fox)[..3] == [(:brave, [2, 3]), (:ruthless, [5]), (:dependable, [4])]
+  expect traits_of(events, :hare)[0] == (:lucky, [2])
+}
+
+// What the Hare becomes by doing `reply` to the Fox, after the Fox did `deed` to it.
+fn after_replying(deed: Deed, reply: Deed) -> Quality {
+  events = [:snag(:hare), act(:fox, deed, :hare)]
+  freed: List<Event> = if deed == :abandon { [:struggle(:hare)] } else { [] }
+  traits_of(events + freed + [:snag(:fox), act(:hare, reply, :fox)], :hare)[0].0
+}
+
+test "a deed that answers another is read in its light" {
+  expect after_replying(:rescue, :rescue) == :loyal
+  expect after_replying(:rescue, :abandon) == :faithless
+  expect after_replying(:abandon, :rescue) == :forgiving
+  expect after_replying(:abandon, :abandon) == :vengeful
+}
