@@ -31,6 +31,23 @@ pub fn Chronicle.act_at(self, verse: Int) -> Act? {
   act
 }
 
+// The verses that tell of a deed between these two, in order.
+pub fn Chronicle.dealings(self, one: Animal, another: Animal) -> List<Int> {
+  claim every verse in result { 0 <= verse < @verses.size }
+  claim every i in 0..@verses.size {
+    result.has(i) == (@verses[i] is :act(act) and act.is_between(one, another))
+  }
+
+  claim every verse in result { verse <= result[result.size - 1] }
+
+  var found = List<Int>()
+  for i, verse in @verses {
+    if verse is :act(act) and act.is_between(one, another) { found.push(i) }
+  }
+
+  found
+}
+
 // The last verse before `end` in which `giver` did `receiver` a kindness or a wrong.
 pub fn Chronicle.last_deed(self, giver: Animal, receiver: Animal, end: Int) -> Int? {
   require 0 <= end <= @verses.size

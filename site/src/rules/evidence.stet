@@ -1,9 +1,11 @@
 // What has to be in the chronicle before the almanac may say a thing. Only claims use this file.
 // It's kept apart from the code that it judges, so that one slip can't change both.
+import ./almanac { Almanac }
 import ./animals { Animal }
 import ./chronicle { Chronicle }
 import ./events { Deed, Event }
 import ./traits { Quality }
+import ./verdicts { Verdict }
 
 spec fn did(event: Event, animal: Animal, deed: Deed) -> Bool {
   event is :act(act) and act.doer == animal and act.deed == deed
@@ -65,4 +67,77 @@ pub spec fn shows(chronicle: Chronicle, verse: Int, animal: Animal, quality: Qua
     :unhurried => event is :land(it, 8..=10) and it == animal
     :serene => event == :land(animal, 11)
   }
+}
+
+spec fn met(event: Event, one: Animal, another: Animal) -> Bool {
+  were_kind(event, one, another) or wronged(event, one, another) or wronged(event, another, one)
+}
+
+spec fn were_kind(event: Event, one: Animal, another: Animal) -> Bool {
+  helped(event, one, another) or helped(event, another, one)
+}
+
+// Whether the verdict cites real verses, and the race bears out what it says.
+pub spec fn supports(almanac: Almanac, verdict: Verdict) -> Bool {
+  race = almanac.chronicle.verses
+  if verdict.verses.is_empty() or not verdict.verses.all(i => 0 <= i < race.size) { return false }
+
+  have_met = race.any(event => met(event, verdict.first, verdict.second))
+  match verdict.bond {
+    :sworn | :indebted | :mended | :soured | :grudge | :feud => deeds_support(race, verdict)
+    :neck_and_neck | :distant => not have_met and landings_support(race, verdict)
+    :mirror => verdict.first == verdict.second
+      and race[verdict.verses[0]] is :land(it, _)
+      and it == verdict.first
+    else => not have_met and third_supports(race, verdict)
+  }
+}
+
+// A verdict on two who met cites every deed between them and nothing else, so it can't flatter
+// them by leaving one out.
+spec fn deeds_support(race: [Event], verdict: Verdict) -> Bool {
+  (first, second) = (verdict.first, verdict.second)
+  last = race[verdict.verses[verdict.verses.size - 1]]
+  cites_all = every i in 0..race.size { verdict.verses.has(i) == met(race[i], first, second) }
+  ends_with_last = every i in verdict.verses { i <= verdict.verses[verdict.verses.size - 1] }
+  any_kindness = race.any(event => were_kind(event, first, second))
+  wronged_back = race.any(event => wronged(event, second, first))
+  any_wrong = wronged_back or race.any(event => wronged(event, first, second))
+  helped_back = race.any(event => helped(event, second, first))
+
+  cites_all and ends_with_last and match verdict.bond {
+    :sworn => helped(last, first, second) and helped_back and not any_wrong
+    :indebted => helped(last, first, second) and not helped_back and not any_wrong
+    :mended => helped(last, first, second) and any_wrong
+    :soured => wronged(last, first, second) and any_kindness and not wronged_back
+    :grudge => wronged(last, first, second) and not any_kindness and not wronged_back
+    :feud => wronged(last, first, second) and wronged_back
+    else => false
+  }
+}
+
+pub spec fn third_supports(race: [Event], verdict: Verdict) -> Bool {
+  third = verdict.third else return false
+  [i, j] = verdict.verses else return false
+  if not (0 <= i < race.size and 0 <= j < race.size) { return false }
+  (first, second) = (verdict.first, verdict.second)
+
+  match verdict.bond {
+    :fellow_victims => wronged(race[i], third, first) and wronged(race[j], third, second)
+    :accomplices => wronged(race[i], first, third) and wronged(race[j], second, third)
+    :avenged => wronged(race[i], first, third) and wronged(race[j], third, second)
+    :at_odds => wronged(race[i], first, third) and were_kind(race[j], second, third)
+    :divided => wronged(race[i], third, first) and were_kind(race[j], second, third)
+    :mutual_friend => were_kind(race[i], first, third) and were_kind(race[j], second, third)
+    else => false
+  }
+}
+
+spec fn landings_support(race: [Event], verdict: Verdict) -> Bool {
+  [i, j] = verdict.verses else return false
+  (:land(first, early), :land(second, late)) = (race[i], race[j]) else return false
+  are_close = late - early <= 2
+  (first, second) == (verdict.first, verdict.second)
+    and early < late
+    and are_close == (verdict.bond == :neck_and_neck)
 }

@@ -1,0 +1,68 @@
+import ./events { Deed, Event }
+import ./staging { act, almanac_of, random_race }
+
+// One animal finds another in a snag, and rescues or abandons it. This takes three verses, or two
+// for a rescue, and the deed is the second.
+fn finds(doer: Animal, deed: Deed, other: Animal) -> List<Event> {
+  var events: List<Event> = [:snag(other), act(doer, deed, other)]
+  if deed == :abandon { events.push(:struggle(other)) }
+  events
+}
+
+fn fox_and_hare(events: [Event]) -> (Bond, Animal, List<Int>) {
+  found = verdict(almanac_of(events), :fox, :hare)
+  (found.bond, found.first, found.verses)
+}
+
+test "two who met are judged by all that passed between them" {
+  (fox_helps, fox_wrongs) = (finds(:fox, :rescue, :hare), finds(:fox, :abandon, :hare))
+  (hare_helps, hare_wrongs) = (finds(:hare, :rescue, :fox), finds(:hare, :abandon, :fox))
+  expect fox_and_hare(fox_helps) == (:indebted, :fox, [1])
+  expect fox_and_hare([act(:hare, :ride, :fox)]) == (:indebted, :fox, [0])
+  expect fox_and_hare(fox_helps + hare_helps) == (:sworn, :hare, [1, 3])
+  expect fox_and_hare(hare_wrongs) == (:grudge, :hare, [1])
+  expect fox_and_hare(fox_helps + hare_wrongs) == (:soured, :hare, [1, 3])
+  expect fox_and_hare(hare_wrongs + fox_wrongs) == (:feud, :fox, [1, 4])
+  expect fox_and_hare(hare_wrongs + fox_helps) == (:mended, :fox, [1, 4])
+}
+
+test "two who never met are judged by an animal that both did" {
+  hare_is_wronged = finds(:bear, :abandon, :hare)
+  hare_is_helped = finds(:bear, :rescue, :hare)
+  fox_wrongs = finds(:fox, :abandon, :bear)
+  fox_is_wronged = finds(:bear, :abandon, :fox)
+  expect fox_and_hare(fox_is_wronged + hare_is_wronged).0 == :fellow_victims
+  expect fox_and_hare(fox_wrongs + finds(:hare, :abandon, :bear)).0 == :accomplices
+  expect fox_and_hare(fox_wrongs + hare_is_wronged) == (:avenged, :fox, [1, 4])
+  expect fox_and_hare(fox_wrongs + hare_is_helped) == (:at_odds, :fox, [1, 4])
+  expect fox_and_hare(fox_is_wronged + hare_is_helped) == (:divided, :fox, [1, 4])
+  expect fox_and_hare(finds(:fox, :rescue, :bear) + hare_is_helped).0 == :mutual_friend
+}
+
+test "a friendship that ended in betrayal doesn't make a mutual friend" {
+  events = finds(:fox, :rescue, :bear) + finds(:bear, :rescue, :hare) + finds(:bear, :abandon, :fox)
+  expect fox_and_hare(events) == (:divided, :fox, [5, 3])
+}
+
+test "strangers are judged by how they landed" {
+  // The order begins Elk, Hare, Bear, Fox.
+  almanac = almanac_of([:swim])
+  expect verdict(almanac, :fox, :hare)
+    == Verdict { bond: :neck_and_neck, first: :hare, second: :fox, verses: [2, 4] }
+  expect verdict(almanac, :fox, :elk)
+    == Verdict { bond: :distant, first: :elk, second: :fox, verses: [1, 4] }
+  expect verdict(almanac, :fox, :fox).bond == :mirror
+}
+
+test "a verdict is the same whoever asks, and cites only verses about the pair" (
+  seed: u32,
+  one: Animal,
+  another: Animal,
+) {
+  almanac = Almanac(random_race(one, seed).chronicle, 2027)
+  found = verdict(almanac, one, another)
+  expect found == verdict(almanac, another, one)
+  cited = found.verses.map(verse => almanac.chronicle.verses[verse])
+  expect cited.all(event => event.names(one) or event.names(another))
+  expect cited.any(event => event.names(one)) and cited.any(event => event.names(another))
+}
