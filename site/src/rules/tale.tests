@@ -1,0 +1,28 @@
+test "a tale comes back from its code" (tale: Tale) { expect Tale.parse(tale.code()) == tale }
+
+test "a code that's been damaged isn't read" {
+  code = each(
+    "",
+    "2027-otter",
+    "27-otter-1",
+    "2027-cat-1",
+    "2027-otter-4294967296",
+    "2027-otter-1-",
+    "2027-otter-1-ride",
+    "2027-otter-1-bite.elk",
+  )
+  expect Tale.parse(code) is none
+}
+
+fn can_be_run(code: Str) -> Bool { Tale.parse(code)?.race() is not none }
+
+test "a link can't overload a back, or go on past the far bank" {
+  expect can_be_run("2027-bear-1-swim-swim-swim-swim-swim-swim")
+  expect not can_be_run("2027-bear-1-swim-swim-swim-swim-swim-swim-swim")
+  expect not can_be_run("2027-bear-1-ride.mouse")
+}
+
+expect parse_year(" 1994 ") == 1994
+expect parse_year("94") is none
+expect parse_year("-1994") is none
+expect parse_year("19940") is none
