@@ -1,0 +1,41 @@
+// The first screen, where the player chooses an animal.
+import ../art/faces { Portrait }
+import ../art/scenery { Scenery }
+import ../rules/animals { Animal }
+
+pub view NearBank(on.start: Animal) {
+  var chosen = Animal.otter
+
+  <main class="near-bank">
+    <div class="view"><Scenery stretch={:shallows} is_calm={true}/></div>
+    <header>
+      <h1>"The Race That Named Years"</h1>
+      <p>
+        "The Moon had twelve years and no names for them, so she called a race. "
+        "The order you land in will be the order of the years, and how you behave on the way "
+        "will be the character of everyone born in yours."
+      </p>
+    </header>
+    <div class="line-up" role="group" aria-label="Choose your animal">
+      for animal in Animal.all {
+        <button class="plain" aria-pressed={animal == @chosen} on.click={@chosen = animal}>
+          <Portrait animal={animal}/>
+          <span>{animal.title}</span>
+        </button>
+      }
+    </div>
+    <section class="entrant">
+      <Facts animal={@chosen}/>
+      <button class="primary" on.click={on.start(@chosen)}>"Race as the {@chosen.title}"</button>
+    </section>
+  </main>
+}
+
+view Facts(animal: Animal) {
+  <dl class="facts">
+    <div><dt>"Weighs"</dt><dd>"{animal.weight} stone"</dd></div>
+    <div><dt>"Can bear"</dt><dd>"{animal.bears} stone"</dd></div>
+    <div><dt>"Loves"</dt><dd>{animal.loves.title}</dd></div>
+    <div><dt>"Dreads"</dt><dd>{animal.dreads.title}</dd></div>
+  </dl>
+}
