@@ -8,3 +8,13 @@ test "choosing an animal shows what it can do" {
   expect tab.texts(css(".facts dd")) == ["3 stone", "7 stone", "the Whirlpool", "the Rapids"]
   expect tab.is_visible("Race as the Tortoise")
 }
+
+test "a race starts with the chosen animal, and Back leaves it" {
+  tab = open_tab("/")
+  tab.click("Fox")
+  tab.click("Race as the Fox")
+  expect tab.attribute(css(".hero"), "data-animal") == "fox"
+  tab.click("Swim straight on")
+  tab.back()
+  expect tab.count(css(".line-up")) == 1
+}

@@ -88,8 +88,8 @@ fn wave(row: Int) -> Text {
 }
 
 view Features(stretch: Stretch) {
-  for i, (x, y) in scatter(Int(stretch) + 10, 13, 1100, 340) key i {
-    <g transform="translate({x + 50} {y + 150}) scale({0.6 + F64(y) / 420.0})">
+  for i, (x, y) in scatter(Int(stretch) + 10, 13, 1000, 340) key i {
+    <g transform="translate({x + 130} {y + 150}) scale({0.6 + F64(y) / 420.0})">
       match stretch {
         :shallows => <Pebbles/>
         :reeds => <Reeds/>

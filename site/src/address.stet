@@ -1,0 +1,23 @@
+// The address holds the race, so a reload loses nothing and a link shows a friend the same one.
+import router
+import time
+import ./rules/animals { Animal }
+import ./rules/race { Move }
+import ./rules/tale { Tale, Year }
+
+pub live code = router.query("race")
+pub live tale = if @code is some(code) { Tale.parse(code) } else { none }
+pub live race = @tale?.race()
+
+pub fn link_to(tale: Tale) -> Href { "?race={tale.code()}" }
+
+pub fn start(hero: Animal) {
+  year = Year.of(time.date(Clock.now()).year) else panic("the clock is centuries out")
+  router.push(link_to(Tale { year, hero, seed: u32(Random.below(1_000_000)) }))
+}
+
+// A move replaces the address, so Back leaves the race and can't take a betrayal back.
+pub fn play(move: Move) {
+  so_far = @tale else return
+  router.replace(link_to(Tale { ..so_far, moves: so_far.moves + [move] }))
+}

@@ -1,0 +1,93 @@
+// The race itself. A stretch is settled as soon as the hero moves, and then told a verse at a time.
+import ../art/faces { Portrait }
+import ../art/stage { Stage }
+import ../rules/animals { Animal }
+import ../rules/chronicle { Chronicle }
+import ../rules/events { Event }
+import ../rules/race { Move, Race }
+import ../rules/stretches { Stretch }
+import ../words/verses
+import ./verse { Verse }
+
+pub view Crossing(race: Race, chronicle: Chronicle, on.move: Move) {
+  var told = chronicle.verses.size
+  var is_telling = false
+
+  live latest = chronicle.verses[@told - 1]
+
+  task tell {
+    run while @is_telling
+
+    while @told < chronicle.verses.size {
+      @told += 1
+      await sleep(time_to_read(@latest, race.hero))
+    }
+
+    @is_telling = false
+  }
+
+  fn choose(move: Move) {
+    if @is_telling { return }
+    on.move(move)
+    @is_telling = true
+  }
+
+  fn skip() {
+    @told = chronicle.verses.size
+    @is_telling = false
+  }
+
+  <main class="crossing">
+    <Course stretch={chronicle.rivers[@told].stretch}/>
+    <div class="picture">
+      <Stage
+        chronicle={chronicle}
+        told={@told}
+        hero={race.hero}
+        spotlight={if @is_telling { stage.cast(@latest) } else { [] }}
+      />
+    </div>
+    <section class="below">
+      if @is_telling {
+        <div class="telling">
+          <div class="cast">
+            for animal in stage.cast(@latest) { <Portrait animal={animal}/> }
+          </div>
+          <p role="status">{verses.text(chronicle, @told - 1)}</p>
+          <button class="second" autofocus on.click={skip()}>"Skip ahead"</button>
+        </div>
+      } else if not race.is_over {
+        <button on.click={choose(:keep_on)}>"Swim straight on"</button>
+      }
+    </section>
+    <aside class="so-far">
+      <h2>"The chronicle so far"</h2>
+      <ol tabindex="0" aria-label="Verses, newest first">
+        for verse in reverse 0..@told {
+          <li class.own={chronicle.verses[verse].names(race.hero)}>
+            <Verse chronicle={chronicle} verse={verse}/>
+          </li>
+        }
+      </ol>
+    </aside>
+  </main>
+}
+
+fn time_to_read(event: Event, hero: Animal) -> Duration {
+  match event {
+    :land(_, _) => 700ms
+    :act(_) if event.names(hero) => 2600ms
+    :act(_) | :enter(_) => 2s
+    else => 1500ms
+  }
+}
+
+view Course(stretch: Stretch) {
+  <ol class="course" aria-label="The six stretches">
+    for it in Stretch.all {
+      <li class.crossed={Int(it) < Int(stretch)} aria-current={if it == stretch { "step" }}>
+        <span>{it.name}</span>
+      </li>
+    }
+  </ol>
+}

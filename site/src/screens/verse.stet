@@ -1,0 +1,17 @@
+import ../rules/chronicle { Chronicle }
+import ../words/verses
+
+// One verse and its number, which is colored if it tells of a kindness or a betrayal.
+pub view Verse(chronicle: Chronicle, verse: Int) {
+  live act = chronicle.act_at(verse)
+
+  <span
+    class="verse"
+    class.kindness={@act?.deed.is_betrayal == false}
+    class.betrayal={@act?.deed.is_betrayal == true}
+  >
+    <b>{verses.number(chronicle, verse)}</b>
+    " "
+    <span>{verses.text(chronicle, verse)}</span>
+  </span>
+}
