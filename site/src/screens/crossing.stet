@@ -7,13 +7,22 @@ import ../rules/events { Event }
 import ../rules/race { Move, Race }
 import ../rules/stretches { Stretch }
 import ../words/verses
+import ./choices { Choices }
 import ./verse { Verse }
 
 pub view Crossing(race: Race, chronicle: Chronicle, on.move: Move) {
   var told = chronicle.verses.size
   var is_telling = false
+  var picked: Animal? = none
 
   live latest = chronicle.verses[@told - 1]
+  live spotlight: List<Animal> = if @is_telling {
+    stage.cast(@latest)
+  } else if @picked is some(animal) {
+    [race.hero, animal]
+  } else {
+    []
+  }
 
   task tell {
     run while @is_telling
@@ -29,6 +38,7 @@ pub view Crossing(race: Race, chronicle: Chronicle, on.move: Move) {
   fn choose(move: Move) {
     if @is_telling { return }
     on.move(move)
+    @picked = none
     @is_telling = true
   }
 
@@ -44,7 +54,9 @@ pub view Crossing(race: Race, chronicle: Chronicle, on.move: Move) {
         chronicle={chronicle}
         told={@told}
         hero={race.hero}
-        spotlight={if @is_telling { stage.cast(@latest) } else { [] }}
+        spotlight={@spotlight}
+        can_pick={not @is_telling and not race.is_over}
+        on.pick={@picked = if value == race.hero or value == @picked { none } else { value }}
       />
     </div>
     <section class="below">
@@ -57,7 +69,7 @@ pub view Crossing(race: Race, chronicle: Chronicle, on.move: Move) {
           <button class="second" autofocus on.click={skip()}>"Skip ahead"</button>
         </div>
       } else if not race.is_over {
-        <button on.click={choose(:keep_on)}>"Swim straight on"</button>
+        <Choices race={race} picked={edit @picked} on.choose={choose(value)}/>
       }
     </section>
     <aside class="so-far">

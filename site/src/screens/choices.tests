@@ -1,0 +1,59 @@
+import test_tabs { BrowserTab, css, open_tab, role }
+
+with test_tabs
+
+// In this race the Boar and the Bear begin in the mud.
+const start = "/?race=2027-otter-7"
+
+fn pick(tab: BrowserTab, animal: Str) { tab.click(css(".swimmer[data-animal={animal}]")) }
+
+test "each choice says what it gains and what it makes of you" {
+  tab = open_tab(start)
+  expect tab.is_visible("You dread this water. You’ll swim 7 lengths here.")
+
+  // With an Otter aboard the Elk swims 13, and the Fox, the Badger and the Tortoise swim 9.
+  expect tab.texts(css(".kind-ride b")) == ["Ride the Elk", "Ride the Fox", "Ride the Badger"]
+  expect tab.texts(css(".kind-ride small"))[0] == "+6 lengths · makes you resourceful"
+  expect tab.texts(css(".kind-help b"))[..2] == ["Rescue the Boar", "Rescue the Bear"]
+  expect tab.texts(css(".kind-help small"))[0] == "−1 length · makes you brave"
+  expect tab.texts(css(".kind-abandon small"))[0] == "+2 lengths · makes you driven"
+}
+
+test "a rider can sit tight, get off with thanks or spring off" {
+  tab = open_tab(start)
+  tab.click("Ride the Elk")
+  expect tab.count(css(".hero.riding")) == 1
+  tab.click("Skip ahead")
+  expect tab.is_visible("Sit tight") and tab.is_visible("Thank the Elk and get off")
+  tab.click("Spring off the Elk")
+  expect tab.texts(role(:status))
+    == ["The Otter sprang off the Elk’s head, and the Elk went under."]
+  expect tab.count(css(".hero.riding")) == 0
+}
+
+test "picking an animal shows all that can be done with it, and why not the rest" {
+  tab = open_tab(start)
+  pick(tab, "hare")
+  expect tab.texts(css(".offer b")) == ["Carry the Hare", "Push the Hare ahead"]
+  expect tab.is_visible("The Hare can’t bear your weight.")
+  tab.click("Show everyone")
+  expect tab.is_visible("Ride the Elk")
+}
+
+test "an animal that you left behind remembers it" {
+  tab = open_tab(start)
+  pick(tab, "bear")
+  tab.click("Leave the Bear stuck")
+  tab.click("Skip ahead")
+  expect tab.is_visible("Swim straight on")
+  pick(tab, "bear")
+  expect tab.has_text(css(".prompt"), "Bitter toward you") and not tab.is_visible("Ride the Bear")
+}
+
+test "the warning about the Rapids comes true" {
+  tab = open_tab("{start}-swim-swim")
+  expect tab.count(css(".peril")) == 1
+  tab.click("Swim straight on")
+  tab.click("Skip ahead")
+  expect tab.is_visible("The Otter was swept in among the rocks.") and tab.count(css(".peril")) == 0
+}
