@@ -7,11 +7,11 @@
 .swimmer {
   position: absolute; width: 1em; height: 1em; min-height: 0; margin: -0.5em; padding: 0; border-radius: 50%;
   font-size: min(14.5cqh, 11cqw); opacity: 1; background: none;
-  transition: left 1s ease-in-out, top 1s ease-in-out, translate 1s ease-in-out, opacity 0.4s;
+  transition: left 1s ease-in-out, top 1s ease-in-out, translate 1s ease-in-out, filter 0.4s;
 }
-.swimmer.riding { translate: calc(-0.72em - var(--seat) * 0.42em) -0.4em; }
+.swimmer.riding { translate: calc(-0.44em - var(--mount) * 0.05em - var(--seat) * 0.4em) -0.36em; }
 .swimmer.landed { font-size: min(12.5cqh, 8cqw); }
-.spotlit:not(.landing) .swimmer:not(.lit) { opacity: 0.62; }
+.spotlit:not(.landing) .swimmer:not(.lit) { filter: brightness(0.68) saturate(0.8); }
 .swimmer.lit:not(.riding) { z-index: 300 !important; }
 .swimmer.lit.riding { z-index: 301 !important; }
 
@@ -31,8 +31,9 @@
 .riding .rank { left: 0; top: 62%; }
 .riding:not(.hero) .rank { display: none; }
 .landed .rank { left: 50%; top: 100%; translate: -50%; }
-.name { display: none; left: 50%; bottom: 96%; translate: -50%; padding: 0 0.5em; background: var(--night); }
+.name { display: none; left: 50%; top: 92%; translate: -50%; padding: 0 0.5em; background: var(--night); }
 :is(.hero, .lit, :hover, :focus-visible) > .name { display: block; }
+:is(.riding, .landed) > .name { top: auto; bottom: 88%; }
 .hero > .name { background: var(--gold); color: #2a2036; font-weight: 700; }
 .cry { left: 92%; top: -4%; padding: 0 0.5em; border-bottom-left-radius: 0; background: var(--cruel); color: #2a2036; font-weight: 700; }
 .emblem { display: grid; right: 96%; bottom: 70%; padding: 0.3rem; background: var(--kind); color: #2a2036; font-size: 1rem; }

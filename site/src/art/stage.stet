@@ -18,6 +18,7 @@ pub view Stage(
   on.pick: Animal,
 ) {
   live river = chronicle.rivers[told]
+  live spots = layout.spots(chronicle, told)
   live latest = chronicle.verses[..told].last()
   live is_landing = @latest is some(:land(_, _))
   live standings = @river.standings()
@@ -27,13 +28,13 @@ pub view Stage(
     <Scenery stretch={if @is_landing { none } else { @river.stretch }}/>
     <FarBank/>
     for animal in Animal.all {
-      spot = layout.spot(@river, chronicle.verses[..told], animal)
+      spot = @spots[Int(animal)]
       <button
         class="swimmer plain"
         class.hero={animal == hero}
         class.lit={spotlight.has(animal)}
         class.riding={spot.seat is not none}
-        class.landed={spot.landed is not none}
+        class.landed={spot.is_ashore}
         class.snagged={@river.is_snagged(animal)}
         data-animal={animal.name}
         aria-label={describe(@river, animal)}
@@ -43,6 +44,7 @@ pub view Stage(
         style.z-index={depth(spot)}
         style.--seat={spot.seat else 0}
         style.--weight={animal.weight}
+        style.--mount={@river.swimmer_for(animal).weight}
         on.click={on.pick(animal)}
       >
         <Swimmer animal={animal}/>
@@ -80,7 +82,7 @@ fn describe(river: River, animal: Animal) -> Text {
 }
 
 view Swimmer(animal: Animal) {
-  live back = 62 + 9 * Int(animal.bears)
+  live back = 72 + 8 * Int(animal.bears)
 
   <svg class="figure" viewBox="-50 -50 100 100" aria-hidden="true">
     <g class="afloat">

@@ -2,7 +2,8 @@
   display: grid; gap: 0.7rem 1.2rem; max-width: 96rem; margin: auto; padding: 0 1.2rem 1rem;
   grid-template: "course story" auto "picture story" clamp(19rem, 100dvh - 25.5rem, 36rem) "below story" minmax(18.5rem, auto) / minmax(0, 1fr) 17.5rem;
 }
-.picture { grid-area: picture; }
+.picture { grid-area: picture; position: relative; }
+.skip { position: absolute; top: 0.7rem; right: 0.7rem; }
 .below { grid-area: below; }
 
 .course { grid-area: course; display: flex; gap: 0.4rem; margin: 0; padding: 0; list-style: none; }
@@ -10,7 +11,7 @@
 .course .crossed { border-color: var(--haze); }
 .course [aria-current] { border-color: var(--gold); color: var(--gold); }
 
-.telling { display: grid; justify-items: center; gap: 0.6rem; padding-top: 1rem; text-align: center; --portrait: 4rem; }
+.telling { display: grid; justify-items: center; gap: 0.6rem; padding-top: 2.2rem; text-align: center; --portrait: 4rem; }
 .telling p { max-width: 38rem; min-height: 2.7em; margin: 0; font-size: 1.5rem; line-height: 1.35; text-wrap: balance; }
 .cast { display: flex; gap: 0.6rem; height: 4rem; }
 

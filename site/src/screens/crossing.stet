@@ -40,6 +40,7 @@ pub view Crossing(race: Race, chronicle: Chronicle, on.move: Move) {
     on.move(move)
     @picked = none
     @is_telling = true
+    Window.scroll_into_view("course")
   }
 
   fn skip() {
@@ -58,6 +59,10 @@ pub view Crossing(race: Race, chronicle: Chronicle, on.move: Move) {
         can_pick={not @is_telling and not race.is_over}
         on.pick={@picked = if value == race.hero or value == @picked { none } else { value }}
       />
+      // This is up here, away from the choices, so that a late click on it can't make a move.
+      if @is_telling {
+        <button class="second skip" autofocus on.click={skip()}>"Skip ahead"</button>
+      }
     </div>
     <section class="below">
       if @is_telling {
@@ -66,7 +71,6 @@ pub view Crossing(race: Race, chronicle: Chronicle, on.move: Move) {
             for animal in stage.cast(@latest) { <Portrait animal={animal}/> }
           </div>
           <p role="status">{verses.text(chronicle, @told - 1)}</p>
-          <button class="second" autofocus on.click={skip()}>"Skip ahead"</button>
         </div>
       } else if not race.is_over {
         <Choices race={race} picked={edit @picked} on.choose={choose(value)}/>
@@ -95,7 +99,7 @@ fn time_to_read(event: Event, hero: Animal) -> Duration {
 }
 
 view Course(stretch: Stretch) {
-  <ol class="course" aria-label="The six stretches">
+  <ol id="course" class="course" aria-label="The six stretches">
     for it in Stretch.all {
       <li class.crossed={Int(it) < Int(stretch)} aria-current={if it == stretch { "step" }}>
         <span>{it.name}</span>
