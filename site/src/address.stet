@@ -1,6 +1,7 @@
 // The address holds the race, so a reload loses nothing and a link shows a friend the same one.
 import router
 import time
+import ./rules/almanac { Almanac }
 import ./rules/animals { Animal }
 import ./rules/race { Move }
 import ./rules/tale { Tale, Year }
@@ -8,6 +9,12 @@ import ./rules/tale { Tale, Year }
 pub live code = router.query("race")
 pub live tale = if @code is some(code) { Tale.parse(code) } else { none }
 pub live race = @tale?.race()
+
+pub live almanac = if @tale is some(tale) and @race is some(race) and race.is_over {
+  Almanac(race.chronicle, tale.year)
+} else {
+  none
+}
 
 pub fn link_to(tale: Tale) -> Href { "?race={tale.code()}" }
 

@@ -1,5 +1,8 @@
 import site
 import ./address
+import ./rules/almanac { Almanac }
+import ./rules/race { Race }
+import ./screens/book { Book }
 import ./screens/crossing { Crossing }
 import ./screens/near_bank { NearBank }
 
@@ -7,11 +10,28 @@ const config = site.Config { base: "./" }
 
 view Page() {
   <div class="dark">
-    if address.race is some(race) {
-      <header class="masthead"><a href="?">"The Race That Named Years"</a></header>
-      <Crossing race={race} chronicle={race.chronicle} on.move={address.play(value)}/>
+    if address.tale is some(tale) and address.race is some(race) {
+      <Story key={(tale.year, tale.hero, tale.seed)} race={race} almanac={address.almanac}/>
     } else {
       <NearBank on.start={address.start(value)}/>
     }
   </div>
+}
+
+// A race that's over when it's opened goes straight to its almanac. One that ends here is watched
+// to the far bank first.
+view Story(race: Race, almanac: Almanac?) {
+  var is_reading = race.is_over
+
+  <header class="masthead"><a href="?">"The Race That Named Years"</a></header>
+  if @is_reading and almanac is some(book) {
+    <Book almanac={book} hero={race.hero}/>
+  } else {
+    <Crossing
+      race={race}
+      almanac={almanac}
+      on.move={address.play(value)}
+      on.finish={@is_reading = true}
+    />
+  }
 }

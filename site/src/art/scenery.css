@@ -18,7 +18,7 @@ stop { transition: stop-color 1.4s; }
 .stars { fill: #fdf0c4; opacity: 0.7; }
 [data-hour="6"] .stars { opacity: 0; }
 .far-hills, .near-hills { fill: var(--hills); transition: fill 1.4s; }
-.far-hills { opacity: 0.55; }
+.far-hills { fill: color-mix(in srgb, var(--hills) 60%, var(--horizon)); }
 
 .wave, .foam, .mist, .eddy { fill: none; stroke: white; stroke-linecap: round; }
 .wave { stroke-width: 1.6; opacity: 0.16; }

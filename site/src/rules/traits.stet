@@ -123,3 +123,19 @@ pub fn character(almanac: Almanac, animal: Animal) -> List<Trait> {
     .filter(found => not found.verses.is_empty())
     .sorted_by(found => -Int(found.quality.mark) * (found.verses.size + 1))
 }
+
+// The verses to quote for a trait. A deed that answered another is quoted with what it answered.
+pub fn citations(chronicle: Chronicle, found: Trait) -> List<Int> {
+  var cited = List<Int>()
+  for verse in found.verses {
+    is_answer = found.quality is :loyal | :forgiving | :faithless | :vengeful
+    if is_answer and chronicle.act_at(verse) is some(act) {
+      cause = chronicle.last_deed(act.other, act.doer, verse) else panic("an answer has a cause")
+      if not cited.has(cause) { cited.push(cause) }
+    }
+
+    cited.push(verse)
+  }
+
+  cited.sorted()
+}

@@ -38,3 +38,11 @@ test "a deed that answers another is read in its light" {
   expect after_replying(:abandon, :rescue) == :forgiving
   expect after_replying(:abandon, :abandon) == :vengeful
 }
+
+test "revenge is quoted with the wrong that it answered" {
+  almanac = almanac_of([
+    act(:hare, :ride, :fox), act(:fox, :ditch, :hare), :snag(:fox), act(:hare, :abandon, :fox),
+  ])
+  strongest = character(almanac, :hare)[0]
+  expect strongest.quality == :vengeful and citations(almanac.chronicle, strongest) == [1, 3]
+}

@@ -1,8 +1,8 @@
 // The race itself. A stretch is settled as soon as the hero moves, and then told a verse at a time.
 import ../art/faces { Portrait }
 import ../art/stage { Stage }
+import ../rules/almanac { Almanac }
 import ../rules/animals { Animal }
-import ../rules/chronicle { Chronicle }
 import ../rules/events { Event }
 import ../rules/race { Move, Race }
 import ../rules/stretches { Stretch }
@@ -10,12 +10,14 @@ import ../words/verses
 import ./choices { Choices }
 import ./verse { Verse }
 
-pub view Crossing(race: Race, chronicle: Chronicle, on.move: Move) {
-  var told = chronicle.verses.size
+pub view Crossing(race: Race, almanac: Almanac?, on.move: Move, on.finish) {
+  live chronicle = almanac?.chronicle else race.chronicle
+
+  var told = @chronicle.verses.size
   var is_telling = false
   var picked: Animal? = none
 
-  live latest = chronicle.verses[@told - 1]
+  live latest = @chronicle.verses[@told - 1]
   live spotlight: List<Animal> = if @is_telling {
     stage.cast(@latest)
   } else if @picked is some(animal) {
@@ -27,7 +29,7 @@ pub view Crossing(race: Race, chronicle: Chronicle, on.move: Move) {
   task tell {
     run while @is_telling
 
-    while @told < chronicle.verses.size {
+    while @told < @chronicle.verses.size {
       @told += 1
       await sleep(time_to_read(@latest, race.hero))
     }
@@ -44,15 +46,15 @@ pub view Crossing(race: Race, chronicle: Chronicle, on.move: Move) {
   }
 
   fn skip() {
-    @told = chronicle.verses.size
+    @told = @chronicle.verses.size
     @is_telling = false
   }
 
   <main class="crossing">
-    <Course stretch={chronicle.rivers[@told].stretch}/>
+    <Course stretch={@chronicle.rivers[@told].stretch}/>
     <div class="picture">
       <Stage
-        chronicle={chronicle}
+        chronicle={@chronicle}
         told={@told}
         hero={race.hero}
         spotlight={@spotlight}
@@ -70,9 +72,11 @@ pub view Crossing(race: Race, chronicle: Chronicle, on.move: Move) {
           <div class="cast">
             for animal in stage.cast(@latest) { <Portrait animal={animal}/> }
           </div>
-          <p role="status">{verses.text(chronicle, @told - 1)}</p>
+          <p role="status">{verses.text(@chronicle, @told - 1)}</p>
         </div>
-      } else if not race.is_over {
+      } else if almanac is some(result) {
+        <Landfall almanac={result} hero={race.hero} on.finish={on.finish()}/>
+      } else {
         <Choices race={race} picked={edit @picked} on.choose={choose(value)}/>
       }
     </section>
@@ -80,8 +84,8 @@ pub view Crossing(race: Race, chronicle: Chronicle, on.move: Move) {
       <h2>"The chronicle so far"</h2>
       <ol tabindex="0" aria-label="Verses, newest first">
         for verse in reverse 0..@told {
-          <li class.own={chronicle.verses[verse].names(race.hero)}>
-            <Verse chronicle={chronicle} verse={verse}/>
+          <li class.own={@chronicle.verses[verse].names(race.hero)}>
+            <Verse chronicle={@chronicle} verse={verse}/>
           </li>
         }
       </ol>
@@ -106,4 +110,17 @@ view Course(stretch: Stretch) {
       </li>
     }
   </ol>
+}
+
+view Landfall(almanac: Almanac, hero: Animal, on.finish) {
+  live cycle = almanac.cycle
+
+  <div class="telling">
+    <div class="cast"><Portrait animal={@cycle.order[0]}/></div>
+    <p role="status">
+      "The Moon named {@cycle.first_year} for the {@cycle.order[0].title}. "
+      "You came {verses.ordinal(@cycle.rank_of(hero))}, so {@cycle.year_of(hero, @cycle.first_year)} is yours."
+    </p>
+    <button class="primary" autofocus on.click={on.finish()}>"Open the almanac"</button>
+  </div>
 }

@@ -15,3 +15,12 @@ pub view Verse(chronicle: Chronicle, verse: Int) {
     <span>{verses.text(chronicle, verse)}</span>
   </span>
 }
+
+// The verses that something in the almanac rests on.
+pub view Citations(chronicle: Chronicle, cited: List<Int>) {
+  <ul class="citations">
+    for verse in cited {
+      <li><Verse chronicle={chronicle} verse={verse}/></li>
+    }
+  </ul>
+}

@@ -1,0 +1,20 @@
+.book { display: grid; grid-template-columns: minmax(0, 1fr) minmax(0, 1.05fr); gap: 2.5rem; align-items: start; max-width: 82rem; margin: auto; padding: 0.3rem 1.2rem 2rem; }
+
+.frontispiece { position: sticky; top: 0.8rem; width: min(100%, max(22rem, 100dvh - 11rem)); margin-inline: auto; text-align: center; }
+h1 { margin: 0 0 0.7rem; color: var(--gold); font-size: 2rem; outline: none; }
+.legend { display: flex; justify-content: center; gap: 1.5rem; margin: 0.7rem 0 0; color: var(--haze); font-size: 0.85rem; }
+.legend span::before { content: ""; display: inline-block; width: 1.6rem; margin-inline-end: 0.4rem; border-top: 2px solid var(--kind); vertical-align: middle; }
+.legend .bitter::before { border-top: 2px dashed var(--cruel); }
+
+/* On paper, the same names stand for inks. */
+.paper {
+  --haze: #6a5c55; --edge: #d9c7a3; --kind: #1f7350; --cruel: #b23a26; --rubric: #9a3b22; --ring: #9a3b22;
+  padding: 1.2rem 1.8rem 1.6rem; border-radius: 0.6rem; background: var(--moonlight); color: #2a2036;
+  outline: 1px solid var(--edge); outline-offset: -0.45rem;
+}
+
+@media (max-width: 54rem) {
+  .book { grid-template-columns: minmax(0, 1fr); gap: 1rem; padding-inline: 0.7rem; }
+  .frontispiece { position: static; width: min(100%, 30rem); }
+  .paper { padding-inline: 1.1rem; }
+}
