@@ -10,7 +10,8 @@ const full_turn = 6.283185307179586
 const thread_radius = 30.0
 const animal_radius = 40.0
 
-// With one animal lit, so are all its threads. With more, just the threads between them are.
+// With one animal lit, so are all its threads. With more, just the threads between them are,
+// and with none, every thread is.
 pub view Wheel(almanac: Almanac, lit: List<Animal>, on.pick: Animal) {
   live threads = meetings(almanac)
 

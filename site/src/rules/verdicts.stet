@@ -50,6 +50,11 @@ pub fn Verdict.is_about(self, one: Animal, another: Animal) -> Bool {
   (@first == one and @second == another) or (@first == another and @second == one)
 }
 
+// The one, two or three animals that the verdict speaks of.
+pub fn Verdict.cast(self) -> List<Animal> {
+  Animal.all.filter(animal => animal == @first or animal == @second or animal == @third)
+}
+
 pub fn verdict(almanac: Almanac, one: Animal, another: Animal) -> Verdict {
   claim result.is_about(one, another) and (result.bond == :mirror) == (one == another)
   claim evidence.supports(almanac, result)

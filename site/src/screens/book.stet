@@ -1,23 +1,76 @@
 // The almanac, with the wheel of years beside its pages.
+import widgets/tabs
 import ../art/wheel { Wheel }
 import ../rules/almanac { Almanac }
 import ../rules/animals { Animal }
+import ../rules/person { Person }
+import ../rules/verdicts { Verdict }
+import ./pair_page { PairPage }
 import ./year_page { YearPage }
 
+table Chapter | title: Str {
+  years       | "The years"
+  pair        | "Read for two"
+}
+
 pub view Book(almanac: Almanac, hero: Animal) {
+  var chapter = Chapter.years
   var shown = hero
+  var one = Person {}
+  var another = Person {}
+
+  live signs = [@one, @another].filter_map(person => person.animal(almanac.cycle))
+  live verdict: Verdict? = if @signs is [a, b] { verdicts.verdict(almanac, a, b) } else { none }
+  live lit: List<Animal> = match @chapter {
+    :years => [@shown]
+    :pair => if @verdict is some(found) { found.cast() } else { @signs }
+  }
+
+  fn turn_to_year(animal: Animal) {
+    @shown = animal
+    @chapter = :years
+  }
+
+  fn turn_to_pair() {
+    @chapter = :pair
+    Window.focus("first-year")
+  }
 
   <main class="book">
     <div class="frontispiece">
       <h1 tabindex="-1" autofocus>"The Almanac of {almanac.cycle.first_year}"</h1>
-      <Wheel almanac={almanac} lit={[@shown]} on.pick={@shown = value}/>
+      <Wheel almanac={almanac} lit={@lit} on.pick={turn_to_year(value)}/>
       <p class="legend">
         <span class="warm">"parted as friends"</span>
         <span class="bitter">"parted badly"</span>
       </p>
     </div>
-    <article class="paper light">
-      <YearPage key={@shown} almanac={almanac} animal={@shown} is_hero={@shown == hero}/>
-    </article>
+    <div class="pages">
+      <tabs.Tabs
+        id="chapters"
+        aria-label="Chapters"
+        items={Chapter.all}
+        selected={@chapter}
+        on.select={@chapter = value}
+      >
+        view label(chapter) { {chapter.title} }
+      </tabs.Tabs>
+      <tabs.Panel id="chapters" class="paper light">
+        match @chapter {
+          :years => {
+            <YearPage key={@shown} almanac={almanac} animal={@shown} is_hero={@shown == hero}/>
+            <p class="onward">
+              <button class="primary" on.click={turn_to_pair()}>"Read it for two friends"</button>
+            </p>
+          }
+          :pair => <PairPage
+            almanac={almanac}
+            one={edit @one}
+            another={edit @another}
+            verdict={@verdict}
+          />
+        }
+      </tabs.Panel>
+    </div>
   </main>
 }

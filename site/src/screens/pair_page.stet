@@ -1,0 +1,112 @@
+// The almanac's reading for two birth years.
+import ../art/faces { Portrait }
+import ../rules/almanac { Almanac }
+import ../rules/animals { Animal }
+import ../rules/person { Person }
+import ../rules/verdicts { Verdict }
+import ../words/readings
+import ./verse { Citations }
+import ./year_page { TraitEntry }
+import ../rules/traits
+
+pub view PairPage(almanac: Almanac, edit one: Person, edit another: Person, verdict: Verdict?) {
+  <div class="people">
+    <PersonFields almanac={almanac} person={edit @one} which="First" id="first-year"/>
+    <PersonFields almanac={almanac} person={edit @another} which="Second" id="second-year"/>
+  </div>
+  <div aria-live="polite">
+    if verdict is some(found) {
+      is_in_order = @one.animal(almanac.cycle) == found.first
+      (first, second) = if is_in_order { (@one, @another) } else { (@another, @one) }
+      <Reading
+        almanac={almanac}
+        verdict={found}
+        first={first.called(found.first)}
+        second={second.called(found.second)}
+      />
+    } else {
+      <p class="invitation">
+        "Give two birth years, and the almanac will say how those people get along."
+      </p>
+    }
+  </div>
+}
+
+view PersonFields(almanac: Almanac, edit person: Person, which: Str, id: HtmlName) {
+  live animal = @person.animal(almanac.cycle)
+
+  <div class="person">
+    <span class="medallion">
+      if @animal is some(animal) {
+        <Portrait animal={animal}/>
+      } else {
+        <span class="unknown" aria-hidden="true">"?"</span>
+      }
+    </span>
+    <p class="sign" role="status">
+      if @animal is some(animal) {
+        "Year of the {animal.title}"
+      } else if not @person.year.is_blank() {
+        "Four digits, like 1994"
+      }
+    </p>
+    <label>
+      "Birth year"
+      <input
+        id={id}
+        aria-label="{which} person’s birth year"
+        inputmode="numeric"
+        autocomplete="off"
+        value={edit @person.year}
+      />
+    </label>
+    <label>
+      "Name"
+      <input
+        aria-label="{which} person’s name"
+        placeholder="optional"
+        maxlength="30"
+        autocomplete="off"
+        value={edit @person.name}
+      />
+    </label>
+  </div>
+}
+
+view Reading(almanac: Almanac, verdict: Verdict, first: Str, second: Str) {
+  <section class="verdict">
+    <Moons count={verdict.bond.harmony}/>
+    <h2>{readings.title(verdict.bond)}</h2>
+    <p class="forecast">{readings.forecast(verdict.bond, first, second)}</p>
+  </section>
+  <section class="grounds">
+    <h3>"Because of the race"</h3>
+    <p>{readings.history(verdict)}</p>
+    <Citations chronicle={almanac.chronicle} cited={verdict.verses.sorted()}/>
+  </section>
+  if verdict.bond == :mirror {
+    <Temper almanac={almanac} animal={verdict.first} subject="Both are"/>
+  } else {
+    <Temper almanac={almanac} animal={verdict.first} subject="{first} is"/>
+    <Temper almanac={almanac} animal={verdict.second} subject="{second} is"/>
+  }
+}
+
+// The strongest trait that someone brings to the pair.
+view Temper(almanac: Almanac, animal: Animal, subject: Str) {
+  live strongest = traits.character(almanac, animal)[0]
+
+  <TraitEntry
+    chronicle={almanac.chronicle}
+    found={@strongest}
+    title="{subject} {@strongest.quality.name}"
+  />
+}
+
+view Moons(count: Int) {
+  <svg class="moons" viewBox="0 0 130 22" role="img" aria-label="Harmony: {count} of 5 moons">
+    for i in 0..5 {
+      <circle class.full={i < count} cx={13 + 26 * i} cy="11" r="9"/>
+    }
+  </svg>
+}

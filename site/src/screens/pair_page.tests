@@ -1,0 +1,68 @@
+import test_tabs { BrowserTab, css, open_tab, role }
+import ./known_race
+
+with test_tabs
+
+fn read_for(one: Str, another: Str) -> BrowserTab {
+  tab = open_tab(known_race.finished)
+  tab.click("Read it for two friends")
+  expect tab.is_focused("First person’s birth year")
+  tab.type("First person’s birth year", one)
+  tab.type("Second person’s birth year", another)
+  tab
+}
+
+test "two years get a verdict that cites what their animals did" {
+  tab = read_for("1997", "1987")
+  expect tab.texts(css(".sign")) == ["Year of the Otter", "Year of the Elk"]
+  expect tab.is_visible("A Proper Feud") and tab.count(css(".moons .full")) == 1
+  expect tab.is_visible(
+    "The Elk and the Otter each betrayed the other, and the Elk had the last word."
+  )
+  expect tab.texts(css(".grounds b")) == ["I.4", "II.4", "III.6"]
+  expect tab.texts(css(".trait h3"))
+    == ["the Elk of 1987 is vengeful", "the Otter of 1997 is cunning"]
+  expect tab.count(css(".wheel button.lit")) == 2 and tab.count(css(".thread.lit")) == 1
+}
+
+test "each person is given their own animal's part, whichever is typed first" {
+  // Ana is a Bear, and Bo is the Mouse that it tipped off.
+  is_swapped = each(false, true)
+  tab = if is_swapped { read_for("1989", "1993") } else { read_for("1993", "1989") }
+  tab.type("First person’s name", if is_swapped { "Bo" } else { " Ana " })
+  tab.type("Second person’s name", if is_swapped { "Ana" } else { "Bo" })
+  expect tab.is_visible("Sweet, Then Sour")
+  expect tab.has_text(css(".forecast"), "Ana gets a better offer, and Bo hears about it")
+}
+
+test "a pair who never met are read through a third, who is lit on the wheel" {
+  // The Bear tipped off the Mouse, whom the Otter rescued.
+  tab = read_for("1997", "1993")
+  expect tab.is_visible(
+    "Nothing passed between the Bear and the Otter, but the Bear betrayed the Otter’s friend, the Mouse."
+  )
+  expect tab.texts(css(".grounds b")) == ["II.6", "III.4"]
+  expect tab.texts(css(".wheel button.lit")) == ["2029", "2033", "2037"]
+}
+
+test "years twelve apart are two of a kind" {
+  tab = read_for("1991", "2003")
+  expect tab.texts(css(".sign")) == ["Year of the Duck", "Year of the Duck"]
+  expect tab.is_visible("Two of a Kind") and tab.texts(css(".grounds b")) == ["VII.1"]
+}
+
+test "a year that's mistyped gets a hint, and takes the old verdict away" {
+  tab = read_for("1997", "1987")
+  expect tab.count(css(".verdict")) == 1
+  tab.type("Second person’s birth year", each("87", "19870", "198x", "-1987", "1987.5"))
+  expect tab.texts(css(".sign")) == ["Year of the Otter", "Four digits, like 1994"]
+  expect tab.count(css(".verdict")) == 0
+}
+
+test "what was typed is still there after a look at another year" {
+  tab = read_for("1997", "1987")
+  tab.click("Frog, 2031")
+  expect tab.is_visible("The Year of the Frog")
+  tab.click(role(:tab, "Read for two"))
+  expect tab.is_visible("A Proper Feud")
+}
