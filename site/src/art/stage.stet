@@ -12,7 +12,7 @@ import ./scenery { Scenery }
 pub view Stage(
   chronicle: Chronicle,
   told: Int,
-  hero: Animal,
+  hero: Animal? = none,
   spotlight: List<Animal>,
   can_pick: Bool = false,
   on.pick: Animal,

@@ -5,17 +5,21 @@ import ../rules/almanac { Almanac }
 import ../rules/animals { Animal }
 import ../rules/person { Person }
 import ../rules/verdicts { Verdict }
+import ./chronicle_page { ChroniclePage }
 import ./pair_page { PairPage }
+import ./replay { Replay }
 import ./year_page { YearPage }
 
 table Chapter | title: Str {
   years       | "The years"
   pair        | "Read for two"
+  race        | "The race"
 }
 
 pub view Book(almanac: Almanac, hero: Animal) {
   var chapter = Chapter.years
   var shown = hero
+  var cited: Int? = none
   var one = Person {}
   var another = Person {}
 
@@ -24,6 +28,7 @@ pub view Book(almanac: Almanac, hero: Animal) {
   live lit: List<Animal> = match @chapter {
     :years => [@shown]
     :pair => if @verdict is some(found) { found.cast() } else { @signs }
+    :race => []
   }
 
   fn turn_to_year(animal: Animal) {
@@ -58,7 +63,13 @@ pub view Book(almanac: Almanac, hero: Animal) {
       <tabs.Panel id="chapters" class="paper light">
         match @chapter {
           :years => {
-            <YearPage key={@shown} almanac={almanac} animal={@shown} is_hero={@shown == hero}/>
+            <YearPage
+              key={@shown}
+              almanac={almanac}
+              animal={@shown}
+              is_hero={@shown == hero}
+              on.cite={@cited = value}
+            />
             <p class="onward">
               <button class="primary" on.click={turn_to_pair()}>"Read it for two friends"</button>
             </p>
@@ -68,9 +79,14 @@ pub view Book(almanac: Almanac, hero: Animal) {
             one={edit @one}
             another={edit @another}
             verdict={@verdict}
+            on.cite={@cited = value}
           />
+          :race => <ChroniclePage chronicle={almanac.chronicle} on.cite={@cited = value}/>
         }
       </tabs.Panel>
     </div>
+    if @cited is some(verse) {
+      <Replay chronicle={almanac.chronicle} from={verse} on.close={@cited = none}/>
+    }
   </main>
 }

@@ -3,7 +3,6 @@ import ../art/faces { Portrait }
 import ../art/stage { Stage }
 import ../rules/almanac { Almanac }
 import ../rules/animals { Animal }
-import ../rules/events { Event }
 import ../rules/race { Move, Race }
 import ../rules/stretches { Stretch }
 import ../words/verses
@@ -31,7 +30,7 @@ pub view Crossing(race: Race, almanac: Almanac?, on.move: Move, on.finish) {
 
     while @told < @chronicle.verses.size {
       @told += 1
-      await sleep(time_to_read(@latest, race.hero))
+      await sleep(verses.time_to_read(@latest))
     }
 
     @is_telling = false
@@ -91,15 +90,6 @@ pub view Crossing(race: Race, almanac: Almanac?, on.move: Move, on.finish) {
       </ol>
     </aside>
   </main>
-}
-
-fn time_to_read(event: Event, hero: Animal) -> Duration {
-  match event {
-    :land(_, _) => 700ms
-    :act(_) if event.names(hero) => 2600ms
-    :act(_) | :enter(_) => 2s
-    else => 1500ms
-  }
 }
 
 view Course(stretch: Stretch) {

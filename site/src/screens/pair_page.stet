@@ -3,13 +3,19 @@ import ../art/faces { Portrait }
 import ../rules/almanac { Almanac }
 import ../rules/animals { Animal }
 import ../rules/person { Person }
+import ../rules/traits
 import ../rules/verdicts { Verdict }
 import ../words/readings
 import ./verse { Citations }
 import ./year_page { TraitEntry }
-import ../rules/traits
 
-pub view PairPage(almanac: Almanac, edit one: Person, edit another: Person, verdict: Verdict?) {
+pub view PairPage(
+  almanac: Almanac,
+  edit one: Person,
+  edit another: Person,
+  verdict: Verdict?,
+  on.cite: Int,
+) {
   <div class="people">
     <PersonFields almanac={almanac} person={edit @one} which="First" id="first-year"/>
     <PersonFields almanac={almanac} person={edit @another} which="Second" id="second-year"/>
@@ -23,6 +29,7 @@ pub view PairPage(almanac: Almanac, edit one: Person, edit another: Person, verd
         verdict={found}
         first={first.called(found.first)}
         second={second.called(found.second)}
+        on.cite={on.cite(value)}
       />
     } else {
       <p class="invitation">
@@ -73,7 +80,7 @@ view PersonFields(almanac: Almanac, edit person: Person, which: Str, id: HtmlNam
   </div>
 }
 
-view Reading(almanac: Almanac, verdict: Verdict, first: Str, second: Str) {
+view Reading(almanac: Almanac, verdict: Verdict, first: Str, second: Str, on.cite: Int) {
   <section class="verdict">
     <Moons count={verdict.bond.harmony}/>
     <h2>{readings.title(verdict.bond)}</h2>
@@ -82,24 +89,34 @@ view Reading(almanac: Almanac, verdict: Verdict, first: Str, second: Str) {
   <section class="grounds">
     <h3>"Because of the race"</h3>
     <p>{readings.history(verdict)}</p>
-    <Citations chronicle={almanac.chronicle} cited={verdict.verses.sorted()}/>
+    <Citations
+      chronicle={almanac.chronicle}
+      cited={verdict.verses.sorted()}
+      on.cite={on.cite(value)}
+    />
   </section>
   if verdict.bond == :mirror {
-    <Temper almanac={almanac} animal={verdict.first} subject="Both are"/>
+    <Temper almanac={almanac} animal={verdict.first} subject="Both are" on.cite={on.cite(value)}/>
   } else {
-    <Temper almanac={almanac} animal={verdict.first} subject="{first} is"/>
-    <Temper almanac={almanac} animal={verdict.second} subject="{second} is"/>
+    <Temper almanac={almanac} animal={verdict.first} subject="{first} is" on.cite={on.cite(value)}/>
+    <Temper
+      almanac={almanac}
+      animal={verdict.second}
+      subject="{second} is"
+      on.cite={on.cite(value)}
+    />
   }
 }
 
 // The strongest trait that someone brings to the pair.
-view Temper(almanac: Almanac, animal: Animal, subject: Str) {
+view Temper(almanac: Almanac, animal: Animal, subject: Str, on.cite: Int) {
   live strongest = traits.character(almanac, animal)[0]
 
   <TraitEntry
     chronicle={almanac.chronicle}
     found={@strongest}
     title="{subject} {@strongest.quality.name}"
+    on.cite={on.cite(value)}
   />
 }
 

@@ -1,3 +1,4 @@
+import icons { Icon }
 import ../rules/chronicle { Chronicle }
 import ../words/verses
 
@@ -16,11 +17,16 @@ pub view Verse(chronicle: Chronicle, verse: Int) {
   </span>
 }
 
-// The verses that something in the almanac rests on.
-pub view Citations(chronicle: Chronicle, cited: List<Int>) {
+// The verses that something in the almanac rests on. Pressing one shows the moment that it tells
+// of.
+pub view Citations(chronicle: Chronicle, cited: List<Int>, on.cite: Int) {
   <ul class="citations">
     for verse in cited {
-      <li><Verse chronicle={chronicle} verse={verse}/></li>
+      <li>
+        <button class="plain" on.click={on.cite(verse)}>
+          <Verse chronicle={chronicle} verse={verse}/><Icon name={icons.eye}/>
+        </button>
+      </li>
     }
   </ul>
 }

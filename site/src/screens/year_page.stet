@@ -13,7 +13,7 @@ const leading_traits = 3
 // The page lists the coming year, and enough before it for anyone's grandmother.
 const cycles_listed = 9
 
-pub view YearPage(almanac: Almanac, animal: Animal, is_hero: Bool) {
+pub view YearPage(almanac: Almanac, animal: Animal, is_hero: Bool, on.cite: Int) {
   live character = traits.character(almanac, animal)
   live split = min(leading_traits, @character.size)
   live coming_year = almanac.cycle.year_of(animal, almanac.cycle.first_year)
@@ -33,22 +33,36 @@ pub view YearPage(almanac: Almanac, animal: Animal, is_hero: Bool) {
   </header>
   <p class="summary">"Those born in these years are {horoscopes.summary(@character[..@split])}."</p>
   for found in @character[..@split] key found.quality {
-    <TraitEntry chronicle={almanac.chronicle} found={found} title={found.quality.name}/>
+    <TraitEntry
+      chronicle={almanac.chronicle}
+      found={found}
+      title={found.quality.name}
+      on.cite={on.cite(value)}
+    />
   }
   if @split < @character.size {
     <details>
       <summary>"They are also {horoscopes.summary(@character[@split..])}"</summary>
       for found in @character[@split..] key found.quality {
-        <TraitEntry chronicle={almanac.chronicle} found={found} title={found.quality.name}/>
+        <TraitEntry
+          chronicle={almanac.chronicle}
+          found={found}
+          title={found.quality.name}
+          on.cite={on.cite(value)}
+        />
       }
     </details>
   }
 }
 
-pub view TraitEntry(chronicle: Chronicle, found: Trait, title: Str) {
+pub view TraitEntry(chronicle: Chronicle, found: Trait, title: Str, on.cite: Int) {
   <section class="trait">
     <h3>{title}</h3>
     <p>{horoscopes.horoscope(found.quality)}</p>
-    <Citations chronicle={chronicle} cited={traits.citations(chronicle, found)}/>
+    <Citations
+      chronicle={chronicle}
+      cited={traits.citations(chronicle, found)}
+      on.cite={on.cite(value)}
+    />
   </section>
 }

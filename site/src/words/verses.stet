@@ -1,7 +1,7 @@
 // The chronicle in words.
 import ../rules/animals { Animal }
 import ../rules/chronicle { Chronicle }
-import ../rules/events { Act }
+import ../rules/events { Act, Event }
 import ../rules/river { River }
 import ../rules/stretches { Stretch }
 
@@ -101,5 +101,14 @@ pub fn place(chronicle: Chronicle, verse: Int) -> Str {
     "the Far Bank"
   } else {
     chronicle.rivers[verse + 1].stretch.title
+  }
+}
+
+// How long a verse stays up while the race is being told.
+pub fn time_to_read(event: Event) -> Duration {
+  match event {
+    :land(_, _) => 700ms
+    :act(_) | :enter(_) => 2200ms
+    else => 1500ms
   }
 }
