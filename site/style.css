@@ -23,8 +23,8 @@ html, body, .dark { background: var(--night); color: var(--moonlight); }
 .dark { --primary: var(--gold); --ring: var(--gold); }
 h1, h2, h3 { font-weight: 500; }
 
-button.second { border: 1px solid var(--edge); background: var(--dusk); color: var(--moonlight); }
-button.second:hover { border-color: var(--gold); }
+.second { border: 1px solid var(--edge); background: var(--dusk); color: var(--moonlight); }
+.second:hover { border-color: var(--gold); }
 button.primary { background: var(--gold); color: #2a2036; font-weight: 600; }
 button.primary:hover { background: #ffdb8a; }
 

@@ -1,10 +1,12 @@
 import site
+import widgets/toasts
 import ./address
 import ./rules/almanac { Almanac }
 import ./rules/race { Race }
 import ./screens/book { Book }
 import ./screens/crossing { Crossing }
 import ./screens/near_bank { NearBank }
+import ./sharing
 
 const config = site.Config { base: "./" }
 
@@ -13,8 +15,9 @@ view Page() {
     if address.tale is some(tale) and address.race is some(race) {
       <Story key={(tale.year, tale.hero, tale.seed)} race={race} almanac={address.almanac}/>
     } else {
-      <NearBank on.start={address.start(value)}/>
+      <NearBank has_bad_link={address.code is not none} on.start={address.start(value)}/>
     }
+    <toasts.ToastList/>
   </div>
 }
 
@@ -23,7 +26,15 @@ view Page() {
 view Story(race: Race, almanac: Almanac?) {
   var is_reading = race.is_over
 
-  <header class="masthead"><a href="?">"The Race That Named Years"</a></header>
+  <header class="masthead">
+    <a class="name" href="?">"The Race That Named Years"</a>
+    if @is_reading {
+      <nav>
+        <button class="second" on.click={sharing.share_almanac()}>"Copy link"</button>
+        <a class="button second" href="?">"Run a new race"</a>
+      </nav>
+    }
+  </header>
   if @is_reading and almanac is some(book) {
     <Book almanac={book} hero={race.hero}/>
   } else {

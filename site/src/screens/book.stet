@@ -3,8 +3,8 @@ import widgets/tabs
 import ../art/wheel { Wheel }
 import ../rules/almanac { Almanac }
 import ../rules/animals { Animal }
-import ../rules/person { Person }
 import ../rules/verdicts { Verdict }
+import ../sharing
 import ./chronicle_page { ChroniclePage }
 import ./pair_page { PairPage }
 import ./replay { Replay }
@@ -17,11 +17,11 @@ table Chapter | title: Str {
 }
 
 pub view Book(almanac: Almanac, hero: Animal) {
-  var chapter = Chapter.years
+  var one = sharing.linked_people().0
+  var another = sharing.linked_people().1
+  var chapter = if @one.year.is_empty() { Chapter.years } else { Chapter.pair }
   var shown = hero
   var cited: Int? = none
-  var one = Person {}
-  var another = Person {}
 
   live signs = [@one, @another].filter_map(person => person.animal(almanac.cycle))
   live verdict: Verdict? = if @signs is [a, b] { verdicts.verdict(almanac, a, b) } else { none }

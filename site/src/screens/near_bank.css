@@ -6,6 +6,7 @@
 
 h1 { font-size: clamp(2.3rem, 6vw, 4.2rem); line-height: 1.05; text-shadow: 0 2px 18px #10143088; }
 header p { max-width: 42rem; margin: 1rem auto 0; font-size: 1.15rem; }
+header .bad-link { padding: 0.5rem 1rem; border: 1px solid var(--cruel); border-radius: 0.7rem; background: var(--night); color: var(--cruel); font-size: 1rem; }
 
 .line-up { display: grid; grid-template-columns: repeat(12, 1fr); gap: 0.3rem; max-width: 76rem; margin-top: 2.2rem; }
 .line-up button { display: grid; justify-items: center; gap: 0.2rem; padding: 0.6rem 0.2rem; border: 1px solid transparent; border-radius: 1rem; text-align: center; --portrait: min(100%, 5.4rem); }

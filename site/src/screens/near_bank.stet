@@ -3,7 +3,7 @@ import ../art/faces { Portrait }
 import ../art/scenery { Scenery }
 import ../rules/animals { Animal }
 
-pub view NearBank(on.start: Animal) {
+pub view NearBank(has_bad_link: Bool, on.start: Animal) {
   var chosen = Animal.otter
 
   <main class="near-bank">
@@ -15,6 +15,11 @@ pub view NearBank(on.start: Animal) {
         "The order you land in will be the order of the years, and how you behave on the way "
         "will be the character of everyone born in yours."
       </p>
+      if has_bad_link {
+        <p class="bad-link" role="alert">
+          "That link doesn’t hold a race that could have been run. Ask for it again, or run your own."
+        </p>
+      }
     </header>
     <div class="line-up" role="group" aria-label="Choose your animal">
       for animal in Animal.all {

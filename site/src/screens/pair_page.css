@@ -18,6 +18,8 @@
 .grounds h3 { margin: 0; color: var(--rubric); font-size: 1.1rem; font-weight: 700; }
 .grounds p { margin: 0; line-height: 1.35; }
 
+.send { margin: 1rem 0 0; text-align: center; }
+
 @media (max-width: 34rem) {
   .people { gap: 0.8rem; }
   .person { grid-template-columns: minmax(0, 1fr); }

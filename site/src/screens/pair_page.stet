@@ -5,6 +5,7 @@ import ../rules/animals { Animal }
 import ../rules/person { Person }
 import ../rules/traits
 import ../rules/verdicts { Verdict }
+import ../sharing
 import ../words/readings
 import ./verse { Citations }
 import ./year_page { TraitEntry }
@@ -31,6 +32,11 @@ pub view PairPage(
         second={second.called(found.second)}
         on.cite={on.cite(value)}
       />
+      <p class="send">
+        <button class="primary" on.click={sharing.share_reading(@one, @another)}>
+          "Copy a link to this reading"
+        </button>
+      </p>
     } else {
       <p class="invitation">
         "Give two birth years, and the almanac will say how those people get along."
