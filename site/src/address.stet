@@ -5,6 +5,7 @@ import ./rules/almanac { Almanac }
 import ./rules/animals { Animal }
 import ./rules/race { Move }
 import ./rules/tale { Tale, Year }
+import ./shelf
 
 pub live code = router.query("race")
 pub live tale = if @code is some(code) { Tale.parse(code) } else { none }
@@ -26,5 +27,7 @@ pub fn start(hero: Animal) {
 // A move replaces the address, so Back leaves the race and can't take a betrayal back.
 pub fn play(move: Move) {
   so_far = @tale else return
-  router.replace(link_to(Tale { ..so_far, moves: so_far.moves + [move] }))
+  longer = Tale { ..so_far, moves: so_far.moves + [move] }
+  shelf.keep(longer, so_far)
+  router.replace(link_to(longer))
 }

@@ -2,6 +2,7 @@
 import ../art/faces { Portrait }
 import ../art/scenery { Scenery }
 import ../rules/animals { Animal }
+import ./past_races { PastRaces }
 
 pub view NearBank(has_bad_link: Bool, on.start: Animal) {
   var chosen = Animal.otter
@@ -33,6 +34,7 @@ pub view NearBank(has_bad_link: Bool, on.start: Animal) {
       <Facts animal={@chosen}/>
       <button class="primary" on.click={on.start(@chosen)}>"Race as the {@chosen.title}"</button>
     </section>
+    <PastRaces/>
   </main>
 }
 
