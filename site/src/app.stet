@@ -36,7 +36,7 @@ view Story(race: Race, almanac: Almanac?) {
     }
   </header>
   if @is_reading and almanac is some(book) {
-    <Book almanac={book} hero={race.hero}/>
+    <Book key={address.code} almanac={book} hero={race.hero}/>
   } else {
     <Crossing
       race={race}

@@ -18,3 +18,13 @@ test "a race starts with the chosen animal, and Back leaves it" {
   tab.back()
   expect tab.count(css(".line-up")) == 1
 }
+
+test "a double click that starts a race doesn't also make the first move" {
+  tab = open_tab("/")
+  tab.resize(1280, 800)
+
+  // Asking for layout moves the test to Chromium, where the second click lands on what's there.
+  expect tab.bounding_box("Race as the Otter").width > 0.0
+  tab.double_click("Race as the Otter")
+  expect tab.is_visible("Swim straight on") and tab.address().split('-').list().size == 3
+}

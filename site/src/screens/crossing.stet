@@ -12,10 +12,12 @@ import ./verse { Verse }
 pub view Crossing(race: Race, almanac: Almanac?, on.move: Move, on.finish) {
   live chronicle = almanac?.chronicle else race.chronicle
 
-  var told = @chronicle.verses.size
   var is_telling = false
+  var heard = 0
   var picked: Animal? = none
 
+  // The race comes from the address, which the browser's history can change at any time.
+  live told = if @is_telling { min(@heard, @chronicle.verses.size) } else { @chronicle.verses.size }
   live latest = @chronicle.verses[@told - 1]
   live spotlight: List<Animal> = if @is_telling {
     stage.cast(@latest)
@@ -29,7 +31,7 @@ pub view Crossing(race: Race, almanac: Almanac?, on.move: Move, on.finish) {
     run while @is_telling
 
     while @told < @chronicle.verses.size {
-      @told += 1
+      @heard = @told + 1
       await sleep(verses.time_to_read(@latest))
     }
 
@@ -38,15 +40,11 @@ pub view Crossing(race: Race, almanac: Almanac?, on.move: Move, on.finish) {
 
   fn choose(move: Move) {
     if @is_telling { return }
-    on.move(move)
+    @heard = @told
     @picked = none
+    on.move(move)
     @is_telling = true
     Window.scroll_into_view("course")
-  }
-
-  fn skip() {
-    @told = @chronicle.verses.size
-    @is_telling = false
   }
 
   <main class="crossing">
@@ -62,7 +60,7 @@ pub view Crossing(race: Race, almanac: Almanac?, on.move: Move, on.finish) {
       />
       // This is up here, away from the choices, so that a late click on it can't make a move.
       if @is_telling {
-        <button class="second skip" autofocus on.click={skip()}>"Skip ahead"</button>
+        <button class="second skip" autofocus on.click={@is_telling = false}>"Skip ahead"</button>
       }
     </div>
     <section class="below">
