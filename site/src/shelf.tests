@@ -38,7 +38,7 @@ test "two tabs that race at the same time both keep their races" {
 
 test "the newest twelve are kept, and a saved code that can't be run is passed over" {
   tab = open_tab("/")
-  tab.store(:local, "races", `["junk", "2027-bear-7-ride.mouse", "2027-elk-1"]`)
+  tab.store(:local, "races", `{"codes": ["junk", "2027-bear-7-ride.mouse", "2027-elk-1"]}`)
   expect listed(tab) == ["The Elk is at the Shallows"]
   for seed in 0..12 {
     tab.visit("/?race=2027-fox-{seed}")
