@@ -116,13 +116,19 @@ spec fn deeds_support(race: [Event], verdict: Verdict) -> Bool {
   }
 }
 
+spec fn is_last_word(race: [Event], verse: Int, one: Animal, another: Animal) -> Bool {
+  every later in verse + 1..race.size { not met(race[later], one, another) }
+}
+
 pub spec fn third_supports(race: [Event], verdict: Verdict) -> Bool {
   third = verdict.third else return false
   [i, j] = verdict.verses else return false
   if not (0 <= i < race.size and 0 <= j < race.size) { return false }
   (first, second) = (verdict.first, verdict.second)
 
-  match verdict.bond {
+  // Nobody is called a friend for a kindness that a later betrayal undid.
+  is_current = is_last_word(race, i, first, third) and is_last_word(race, j, second, third)
+  is_current and match verdict.bond {
     :fellow_victims => wronged(race[i], third, first) and wronged(race[j], third, second)
     :accomplices => wronged(race[i], first, third) and wronged(race[j], second, third)
     :avenged => wronged(race[i], first, third) and wronged(race[j], third, second)

@@ -108,6 +108,19 @@ pub fn River.allows(self, event: Event) -> Bool {
 pub fn River.after(self, event: Event) -> River {
   require @allows(event)
 
+  // A deed that's told is a deed that was done.
+  claim if event is :act(act) {
+    match act.deed {
+      :ride => result.carrier_of(act.doer) == act.other
+      :carry => result.carrier_of(act.other) == act.doer
+      :thank | :spring => @carrier_of(act.doer) == act.other and not result.is_riding(act.doer)
+      :ditch => @carrier_of(act.other) == act.doer and not result.is_riding(act.other)
+      :rescue => @is_snagged(act.other) and not result.is_snagged(act.other)
+      :abandon => @is_snagged(act.other) and result.is_snagged(act.other)
+      :push => result.distance(act.other) > @distance(act.other)
+    }
+  }
+
   var next = self
   match event {
     :enter(stretch) => next.stretch = stretch
