@@ -20,7 +20,7 @@
 }
 
 html, body, .dark { background: var(--night); color: var(--moonlight); }
-.dark { --primary: var(--gold); --ring: var(--gold); }
+.dark { min-height: 100dvh; --primary: var(--gold); --ring: var(--gold); }
 h1, h2, h3 { font-weight: 500; }
 
 .second { border: 1px solid var(--edge); background: var(--dusk); color: var(--moonlight); }

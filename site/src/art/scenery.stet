@@ -31,7 +31,7 @@ pub view Scenery(stretch: Stretch?, is_calm: Bool = false) {
         <circle cx={x} cy={y} r={0.6 + F64(i % 3) * 0.4}/>
       }
     </g>
-    <g class="glide" style.translate="{450 + 40 * @hour}px {38 + 2 * (@hour - 3) * (@hour - 3)}px">
+    <g class="glide" style.translate="{540 + 22 * @hour}px {38 + 2 * (@hour - 3) * (@hour - 3)}px">
       <Moon/>
     </g>
     <g class="glide" style.translate="{-60 * @hour}px 0">

@@ -36,7 +36,7 @@
 :is(.riding, .landed) > .name { top: auto; bottom: 88%; }
 .hero > .name { background: var(--gold); color: #2a2036; font-weight: 700; }
 .cry { left: 92%; top: -4%; padding: 0 0.5em; border-bottom-left-radius: 0; background: var(--cruel); color: #2a2036; font-weight: 700; }
-.emblem { display: grid; right: 96%; bottom: 70%; padding: 0.3rem; background: var(--kind); color: #2a2036; font-size: 1rem; }
+.emblem { display: grid; left: 68%; bottom: 74%; padding: 0.3rem; background: var(--kind); color: #2a2036; font-size: 1rem; }
 .emblem.betrayal { background: var(--cruel); }
 
 @media (prefers-reduced-motion: no-preference) {

@@ -1,6 +1,10 @@
 .crossing {
-  display: grid; gap: 0.7rem 1.2rem; max-width: 96rem; margin: auto; padding: 0 1.2rem 1rem;
-  grid-template: "course story" auto "picture story" clamp(19rem, 100dvh - 25.5rem, 36rem) "below story" minmax(18.5rem, auto) / minmax(0, 1fr) 17.5rem;
+  --picture-height: clamp(19rem, 100dvh - 25.5rem, 36rem);
+
+  /* A picture that was much wider than this would have its horizon among the swimmers. */
+  max-width: calc(var(--picture-height) * 2.6 + 21rem);
+  display: grid; gap: 0.7rem 1.2rem; margin: auto; padding: 0 1.2rem 1rem;
+  grid-template: "course story" auto "picture story" var(--picture-height) "below story" minmax(18.5rem, auto) / minmax(0, 1fr) 17.5rem;
 }
 .picture { grid-area: picture; position: relative; }
 .skip { position: absolute; top: 0.7rem; right: 0.7rem; }

@@ -5,7 +5,7 @@
 .near-bank > .view { position: absolute; inset: 0 0 auto; height: max(38rem, 42vw); mask: linear-gradient(black 45%, transparent); }
 
 h1 { font-size: clamp(2.3rem, 6vw, 4.2rem); line-height: 1.05; text-shadow: 0 2px 18px #10143088; }
-header p { max-width: 42rem; margin: 1rem auto 0; font-size: 1.15rem; }
+header p { max-width: 46rem; margin: 1rem auto 0; text-wrap: balance; font-size: 1.15rem; }
 header .bad-link { padding: 0.5rem 1rem; border: 1px solid var(--cruel); border-radius: 0.7rem; background: var(--night); color: var(--cruel); font-size: 1rem; }
 
 .line-up { display: grid; grid-template-columns: repeat(12, 1fr); gap: 0.3rem; max-width: 76rem; margin-top: 2.2rem; }
@@ -26,7 +26,9 @@ header .bad-link { padding: 0.5rem 1rem; border: 1px solid var(--cruel); border-
 @media (max-width: 34rem) {
   .near-bank { padding-top: 10.5rem; }
   header p { font-size: 1rem; }
-  .line-up { grid-template-columns: repeat(4, 1fr); margin-top: 1.2rem; --portrait: 3.4rem; }
-  .line-up button { padding: 0.3rem 0; --portrait: 3.4rem; }
-  .facts { grid-template-columns: repeat(2, 9rem); row-gap: 0.6rem; }
+  .line-up { grid-template-columns: repeat(4, 1fr); margin-top: 0.8rem; }
+  .line-up button { padding: 0.2rem 0; --portrait: 3.1rem; }
+  .entrant { gap: 0.8rem; margin-top: 0.8rem; }
+  .facts { display: flex; justify-content: space-around; width: 100%; }
+  .facts dd { font-size: 0.95rem; }
 }

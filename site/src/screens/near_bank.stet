@@ -13,8 +13,8 @@ pub view NearBank(has_bad_link: Bool, on.start: Animal) {
       <h1>"The Race That Named Years"</h1>
       <p>
         "The Moon had twelve years and no names for them, so she called a race. "
-        "The order you land in will be the order of the years, and how you behave on the way "
-        "will be the character of everyone born in yours."
+        "Whom you ride, help or abandon in the river will be the character of everyone born in "
+        "your year. Then read the zodiac that you caused, for any two friends."
       </p>
       if has_bad_link {
         <p class="bad-link" role="alert">
