@@ -40,3 +40,8 @@ test "rivals remember: none helps or carries an animal that it's bitter toward" 
 }
 
 test "no move is allowed once the race is over" { expect random_race(:otter, 1).moves().is_empty() }
+
+test "the hero is never taken aboard without choosing to be" (hero: Animal, seed: u32) {
+  verses = random_race(hero, seed).chronicle.verses
+  expect not verses.any(verse => verse is :act(it) and it.deed == :carry and it.other == hero)
+}

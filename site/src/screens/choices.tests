@@ -57,3 +57,14 @@ test "the warning about the Rapids comes true" {
   tab.click("Skip ahead")
   expect tab.is_visible("The Otter was swept in among the rocks.") and tab.count(css(".peril")) == 0
 }
+
+test "a carrier is told its load, and can't ride until it's rid of it" {
+  // The Duck climbed on in the Rapids, and weighs 2 stone, which costs a length.
+  tab = open_tab("{start}-ride.elk-spring.elk-rescue.mouse")
+  expect tab.is_visible("You carry 2 of the 3 stone you can bear. You’ll swim 9 lengths here.")
+  expect tab.texts(css(".kind-ride p")) == ["Not with a rider on your back."]
+  expect tab.texts(css(".kind-abandon b"))[0] == "Tip the Duck off"
+  expect tab.texts(css(".kind-abandon small"))[0] == "+3 lengths · makes you ruthless"
+  pick(tab, "bear")
+  expect tab.has_text(css(".prompt"), "Weighs 6 stone, and carries 2 of the 6 it can bear.")
+}
