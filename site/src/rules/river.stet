@@ -1,5 +1,4 @@
 // Where everyone is at one moment of a race, and how each event changes that.
-import arrays
 import ./animals { Animal }
 import ./events { Act, Event }
 import ./stretches { Stretch }
@@ -127,7 +126,9 @@ pub fn River.after(self, event: Event) -> River {
     :snag(animal) => next.snagged[Int(animal)] = true
     :act(act) => next.perform(act)
     :struggle(animal) => next.free(animal, cost: struggle_cost)
-    :swim => next.distances = arrays.map(Animal.all, animal => @distance(animal) + @pace(animal))
+    :swim => for animal in Animal.all {
+      next.distances[Int(animal)] = @distance(animal) + @pace(animal)
+    }
     :keep_on(_) | :land(_, _) => {}
   }
 
