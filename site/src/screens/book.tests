@@ -18,9 +18,11 @@ test "the last stretch is watched to the far bank, and then the almanac opens at
 test "the wheel has the years in the order of landing" {
   tab = open_tab(known_race.finished)
   order = "Duck Boar Bear Badger Frog Hare Otter Fox Elk Tortoise Mouse Hedgehog"
+  places = "1st 2nd 3rd 4th 5th 6th 7th 8th 9th 10th 11th 12th".split(' ').list()
   for rank, name in order.split(' ').list() {
     tab.click("{name}, {2027 + rank}")
     expect tab.is_visible("The Year of the {name}")
+    expect tab.texts(css(".placing"))[0].starts_with(places[rank])
     expect tab.texts(css(".years li")) == List.filled_by(9, i => "{1931 + rank + 12 * i}")
   }
 }
@@ -47,6 +49,9 @@ test "the threads that are lit join an animal to those it met, and show how they
   // The Duck is at the top of the wheel, and the Otter is at the bottom.
   curve = tab.attribute(css(".thread[data-pair=duck-otter]"), "d") else ""
   expect curve.starts_with("M50.0 20.0Q") and curve.ends_with(" 80.0")
+
+  // The years go clockwise, so the Badger, who came 4th, is on the right.
+  expect (tab.attribute(css(".thread[data-pair=bear-badger]"), "d") else "").ends_with(" 80.0 50.0")
   tab.click("Mouse, 2037")
   expect tab.count(css(".thread.lit")) == 3
   expect tab.attribute(css(".thread.lit.bitter"), "data-pair") == "bear-mouse"

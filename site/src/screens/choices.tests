@@ -52,7 +52,7 @@ test "an animal that you left behind remembers it" {
 
 test "the warning about the Rapids comes true" {
   tab = open_tab("{start}-swim-swim")
-  expect tab.count(css(".peril")) == 1
+  expect tab.has_text(css(".peril"), "you’ll find out who your friends are")
   tab.click("Swim straight on")
   tab.click("Skip ahead")
   expect tab.is_visible("The Otter was swept in among the rocks.") and tab.count(css(".peril")) == 0
@@ -67,4 +67,11 @@ test "a carrier is told its load, and can't ride until it's rid of it" {
   expect tab.texts(css(".kind-abandon small"))[0] == "+3 lengths · makes you ruthless"
   pick(tab, "bear")
   expect tab.has_text(css(".prompt"), "Weighs 6 stone, and carries 2 of the 6 it can bear.")
+}
+
+test "after two betrayals, the warning says that word has got round" {
+  tab = open_tab("{start}-ride.elk-spring.elk-abandon.mouse")
+  tab.click(css(".prompt button"))
+  tab.click("Skip ahead")
+  expect tab.has_text(css(".peril"), "only a friend would come")
 }

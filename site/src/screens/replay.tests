@@ -11,12 +11,14 @@ test "a citation opens the river at that moment" {
   expect heading(tab) == "Verse II.4, at the Reeds"
   expect tab.texts(css(".stage .lit .name")) == ["Otter", "Elk"]
   expect tab.attribute(css(".swimmer[data-animal=otter]"), "aria-label") == "Otter, swimming"
+  expect tab.count(css(".emblem.betrayal")) == 1
   tab.click("Verse before")
   expect tab.attribute(css(".swimmer[data-animal=otter]"), "aria-label") == "Otter, riding the Elk"
 
   tab.press("escape")
   tab.click(css(".citations b", text: "III.4"))
   expect heading(tab) == "Verse III.4, at the Rapids"
+  expect tab.count(css(".emblem")) == 1 and tab.count(css(".emblem.betrayal")) == 0
 }
 
 test "the race can be watched again from end to end" {
