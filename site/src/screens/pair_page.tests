@@ -21,7 +21,7 @@ test "two years get a verdict that cites what their animals did" {
   )
   expect tab.texts(css(".grounds b")) == ["I.4", "II.4", "III.6"]
   expect tab.texts(css(".trait h3"))
-    == ["the Elk of 1987 is vengeful", "the Otter of 1997 is cunning"]
+    == ["The Elk of 1987 is vengeful", "The Otter of 1997 is cunning"]
   expect tab.count(css(".wheel button.lit")) == 2 and tab.count(css(".thread.lit")) == 1
 }
 

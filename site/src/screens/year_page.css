@@ -7,7 +7,6 @@ h2 { margin: 0; font-size: clamp(1.5rem, 4vw, 2rem); line-height: 1.15; }
 
 .trait { margin-top: 0.9rem; }
 .trait h3 { margin: 0; overflow-wrap: anywhere; color: var(--rubric); font-size: 1.1rem; font-weight: 700; }
-.trait h3::first-letter { text-transform: uppercase; }
 .trait p { margin: 0; line-height: 1.35; }
 
 details { margin-top: 0.9rem; border: 0; border-top: 1px solid var(--edge); }

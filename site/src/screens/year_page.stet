@@ -57,7 +57,7 @@ pub view YearPage(almanac: Almanac, animal: Animal, is_hero: Bool, on.cite: Int)
 
 pub view TraitEntry(chronicle: Chronicle, found: Trait, title: Str, on.cite: Int) {
   <section class="trait">
-    <h3>{title}</h3>
+    <h3>{horoscopes.heading(title)}</h3>
     <p>{horoscopes.horoscope(found.quality)}</p>
     <Citations
       chronicle={chronicle}

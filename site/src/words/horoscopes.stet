@@ -36,3 +36,11 @@ pub fn summary(character: [Trait]) -> Text {
   last = names.last() else return ""
   if names.size == 1 { last } else { "{names[..names.size - 1].join(", ")} and {last}" }
 }
+
+pub fn heading(words: Str) -> Text {
+  initial = words.first_bytes(1)
+  "{initial.upper_ascii()}{words[initial.size..]}"
+}
+
+expect heading("the Elk is brave") == "The Elk is brave"
+expect heading("Émile is brave") == "Émile is brave"
