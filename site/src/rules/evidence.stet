@@ -31,27 +31,48 @@ spec fn helped(event: Event, helper: Animal, friend: Animal) -> Bool {
   }
 }
 
-// Whether this verse is grounds for giving the animal this quality.
+// Whether `giver` had done `receiver` a kindness before verse `end`, and no wrong since.
+spec fn kindness_stands(race: [Event], end: Int, giver: Animal, receiver: Animal) -> Bool {
+  any i in 0..end {
+    helped(race[i], giver, receiver) and every later in i + 1..end {
+      not wronged(race[later], giver, receiver)
+    }
+  }
+}
+
+// Whether `giver` had done `receiver` a wrong before verse `end`, and no kindness since.
+spec fn wrong_stands(race: [Event], end: Int, giver: Animal, receiver: Animal) -> Bool {
+  any i in 0..end {
+    wronged(race[i], giver, receiver) and every later in i + 1..end {
+      not helped(race[later], giver, receiver)
+    }
+  }
+}
+
+// Whether this verse gives the animal this quality. A verse gives an animal one at most, so a
+// rescue that repays a kindness is loyal and isn't also brave.
 pub spec fn shows(chronicle: Chronicle, verse: Int, animal: Animal, quality: Quality) -> Bool {
   event = chronicle.verses.get(verse) else return false
-  earlier = chronicle.verses[..verse]
   other = if event is :act(act) { act.other } else { animal }
-  was_helped = earlier.any(it => helped(it, other, animal))
-  was_wronged = earlier.any(it => wronged(it, other, animal))
+  owes = kindness_stands(chronicle.verses, verse, other, animal)
+  resents = wrong_stands(chronicle.verses, verse, other, animal)
+  is_unprompted = not owes and not resents
+  is_favor = did(event, animal, :carry) or did(event, animal, :rescue) or did(event, animal, :push)
 
   match quality {
-    :loyal => helped(event, animal, other) and was_helped
-    :forgiving => helped(event, animal, other) and was_wronged
-    :faithless => wronged(event, animal, other) and was_helped
-    :vengeful => wronged(event, animal, other) and was_wronged
+    :loyal => is_favor and owes
+    :forgiving => is_favor and resents
+    :faithless => (did(event, animal, :abandon) or did(event, animal, :ditch)) and owes
+    :vengeful => wronged(event, animal, other) and resents
     :resourceful => did(event, animal, :ride)
-    :generous => did(event, animal, :carry)
-    :brave => did(event, animal, :rescue)
-    :encouraging => did(event, animal, :push)
+    :generous => did(event, animal, :carry) and is_unprompted
+    :brave => did(event, animal, :rescue) and is_unprompted
+    :encouraging => did(event, animal, :push) and is_unprompted
     :gracious => did(event, animal, :thank)
-    :driven => did(event, animal, :abandon)
-    :ruthless => did(event, animal, :ditch)
-    :cunning => did(event, animal, :spring)
+    :driven => did(event, animal, :abandon) and is_unprompted
+    :ruthless => did(event, animal, :ditch) and is_unprompted
+    // Every rider owes its carrier, so springing off isn't counted as faithless.
+    :cunning => did(event, animal, :spring) and not resents
     :dependable => received(event, animal, :ride)
     :trusting => received(event, animal, :carry)
     :lucky => received(event, animal, :rescue)
@@ -67,6 +88,11 @@ pub spec fn shows(chronicle: Chronicle, verse: Int, animal: Animal, quality: Qua
     :unhurried => event is :land(it, 8..=10) and it == animal
     :serene => event == :land(animal, 11)
   }
+}
+
+// Whether the animal did this deed, or had it done to it.
+pub spec fn took_part(event: Event, animal: Animal) -> Bool {
+  event is :act(act) and (act.doer == animal or act.other == animal)
 }
 
 spec fn met(event: Event, one: Animal, another: Animal) -> Bool {

@@ -8,6 +8,14 @@ import ./race { Race }
 
 pub fn act(doer: Animal, deed: Deed, other: Animal) -> Event { :act(Act { doer, deed, other }) }
 
+// One animal finds another in a snag, and rescues or abandons it. This takes three verses, or two
+// for a rescue, and the deed is the second.
+pub fn finds(doer: Animal, deed: Deed, other: Animal) -> List<Event> {
+  var events: List<Event> = [:snag(other), act(doer, deed, other)]
+  if deed == :abandon { events.push(:struggle(other)) }
+  events
+}
+
 pub fn chronicle_of(events: [Event]) -> Chronicle {
   var chronicle = Chronicle()
   for event in events { chronicle.write(event) }

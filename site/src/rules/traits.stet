@@ -76,7 +76,11 @@ table quality_of_rank(rank: Int) -> Quality? {
 // What one verse says about an animal. Getting snagged is only bad luck, and says nothing.
 fn quality_in(chronicle: Chronicle, verse: Int, animal: Animal) -> Quality? {
   require 0 <= verse < chronicle.verses.size
-  claim if result is some(quality) { evidence.shows(chronicle, verse, animal, quality) }
+  claim every quality: Quality {
+    (result == quality) == evidence.shows(chronicle, verse, animal, quality)
+  }
+
+  claim if evidence.took_part(chronicle.verses[verse], animal) { result is not none }
 
   match chronicle.verses[verse] {
     :act(act) if act.doer == animal =>
@@ -111,6 +115,24 @@ pub fn character(almanac: Almanac, animal: Animal) -> List<Trait> {
     not found.verses.is_empty() and every verse in found.verses {
       evidence.shows(almanac.chronicle, verse, animal, found.quality)
     }
+  }
+
+  // Nothing that the race shows is left out, and no quality is named twice.
+  claim every verse in 0..almanac.chronicle.verses.size {
+    every quality: Quality {
+      if evidence.shows(almanac.chronicle, verse, animal, quality) {
+        result.any(found => found.quality == quality and found.verses.has(verse))
+      }
+    }
+  }
+
+  claim every i in 0..result.size {
+    every j in 0..i { result[i].quality != result[j].quality }
+  }
+
+  // Whatever counts as grounds, no deed is hushed up.
+  claim every verse, event in almanac.chronicle.verses {
+    if evidence.took_part(event, animal) { result.any(found => found.verses.has(verse)) }
   }
 
   // There is always a trait, since even an animal that did nothing else has landed.

@@ -1,5 +1,5 @@
 import ./events { Event }
-import ./staging { act, almanac_of }
+import ./staging { act, almanac_of, finds, random_race }
 
 fn traits_of(events: [Event], animal: Animal) -> List<(Quality, List<Int>)> {
   character(almanac_of(events), animal).map(found => (found.quality, found.verses))
@@ -37,6 +37,33 @@ test "a deed that answers another is read in its light" {
   expect after_replying(:rescue, :abandon) == :faithless
   expect after_replying(:abandon, :rescue) == :forgiving
   expect after_replying(:abandon, :abandon) == :vengeful
+}
+
+// What the Hare becomes by doing `reply` to the Fox, after the Fox did two deeds to it.
+fn after_two_deeds(earlier: Deed, later: Deed, reply: Deed) -> List<Quality> {
+  deeds = finds(:fox, earlier, :hare) + finds(:fox, later, :hare)
+  traits_of(deeds + finds(:hare, reply, :fox), :hare)
+    .filter(((_, verses)) => verses.has(deeds.size + 1))
+    .map(((quality, _)) => quality)
+}
+
+test "a kindness that was undone, or a wrong that was mended, is no longer answered" {
+  expect after_two_deeds(:rescue, :abandon, :rescue) == [:forgiving]
+  expect after_two_deeds(:rescue, :abandon, :abandon) == [:vengeful]
+  expect after_two_deeds(:abandon, :rescue, :rescue) == [:loyal]
+  expect after_two_deeds(:abandon, :rescue, :abandon) == [:faithless]
+}
+
+test "all of an animal's conduct is in its character, once" (hero: Animal, seed: u32) {
+  almanac = Almanac(random_race(hero, seed).chronicle, 2027)
+  for animal in Animal.all {
+    var conduct = List<Int>()
+    for verse, event in almanac.chronicle.verses {
+      if event.names(animal) and event is not :snag(_) { conduct.push(verse) }
+    }
+
+    expect character(almanac, animal).flat_map(found => found.verses).sorted() == conduct
+  }
 }
 
 test "revenge is quoted with the wrong that it answered" {

@@ -1,13 +1,5 @@
-import ./events { Deed, Event }
-import ./staging { act, almanac_of, random_race }
-
-// One animal finds another in a snag, and rescues or abandons it. This takes three verses, or two
-// for a rescue, and the deed is the second.
-fn finds(doer: Animal, deed: Deed, other: Animal) -> List<Event> {
-  var events: List<Event> = [:snag(other), act(doer, deed, other)]
-  if deed == :abandon { events.push(:struggle(other)) }
-  events
-}
+import ./events { Event }
+import ./staging { act, almanac_of, finds, random_race }
 
 fn fox_and_hare(events: [Event]) -> (Bond, Animal, List<Int>) {
   found = verdict(almanac_of(events), :fox, :hare)
