@@ -90,6 +90,20 @@ pub spec fn shows(chronicle: Chronicle, verse: Int, animal: Animal, quality: Qua
   }
 }
 
+// Whether the deed in `verse` answers the one in `cause`, which is the last thing that the other
+// animal had done to its doer.
+pub spec fn answers(race: [Event], verse: Int, cause: Int) -> Bool {
+  if not (0 <= cause < verse < race.size) { return false }
+  :act(act) = race[verse] else return false
+  every i in cause..verse {
+    (i == cause) == (helped(race[i], act.other, act.doer) or wronged(race[i], act.other, act.doer))
+  }
+}
+
+pub spec fn is_an_answer(quality: Quality) -> Bool {
+  quality is :loyal | :forgiving | :faithless | :vengeful
+}
+
 // Whether the animal did this deed, or had it done to it.
 pub spec fn took_part(event: Event, animal: Animal) -> Bool {
   event is :act(act) and (act.doer == animal or act.other == animal)

@@ -148,6 +148,25 @@ pub fn character(almanac: Almanac, animal: Animal) -> List<Trait> {
 
 // The verses to quote for a trait. A deed that answered another is quoted with what it answered.
 pub fn citations(chronicle: Chronicle, found: Trait) -> List<Int> {
+  claim every verse in found.verses { result.has(verse) }
+
+  // The only other verses are those that were answered, and each of them is there.
+  claim every quoted in result {
+    found.verses.has(quoted)
+      or (evidence.is_an_answer(found.quality)
+        and any verse in found.verses { evidence.answers(chronicle.verses, verse, quoted) })
+  }
+
+  claim every verse in found.verses {
+    every cause in 0..verse {
+      if evidence.is_an_answer(found.quality) and evidence.answers(chronicle.verses, verse, cause) {
+        result.has(cause)
+      }
+    }
+  }
+
+  claim every i in 1..result.size { result[i - 1] <= result[i] }
+
   var cited = List<Int>()
   for verse in found.verses {
     is_answer = found.quality is :loyal | :forgiving | :faithless | :vengeful

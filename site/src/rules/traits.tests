@@ -73,3 +73,16 @@ test "revenge is quoted with the wrong that it answered" {
   strongest = character(almanac, :hare)[0]
   expect strongest.quality == :vengeful and citations(almanac.chronicle, strongest) == [1, 3]
 }
+
+test "every trait is quoted with its own verses, and with none twice" (hero: Animal, seed: u32) {
+  almanac = Almanac(random_race(hero, seed).chronicle, 2027)
+  for found in Animal.all.flat_map(animal => character(almanac, animal)) {
+    cited = citations(almanac.chronicle, found)
+    expect Set.of(cited).size == cited.size
+    if found.quality is :loyal | :forgiving | :faithless | :vengeful {
+      expect found.verses.all(verse => cited.has(verse)) and cited[0] < found.verses[0]
+    } else {
+      expect cited == found.verses
+    }
+  }
+}

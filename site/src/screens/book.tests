@@ -1,4 +1,5 @@
-import test_tabs { css, open_tab, role, wait }
+import test_tabs { BrowserTab, css, open_tab, role, wait }
+import ../rules/animals { Animal }
 import ./known_race
 
 with test_tabs
@@ -39,6 +40,36 @@ test "a year's traits each quote their verses" {
     "II.4 The Otter sprang off the Elk’s head, and the Elk went under.",
     "III.6 The Elk looked the Otter in the eye, there in the rocks, and swam on.",
   ]
+}
+
+// Each trait on the page, folded away or not, with the numbers of the verses under it.
+fn traits_shown(tab: BrowserTab) -> Text {
+  if tab.count(css("summary")) > 0 { tab.click(css("summary")) }
+  tab.texts(css(".trait h3, .trait b")).join(" ")
+}
+
+test "a year's page has all of its animal's conduct, with the strongest trait first" {
+  tab = open_tab(known_race.finished)
+  expect traits_shown(tab)
+    == "Cunning II.4 Brave III.4 Steady IV.4 V.4 VI.4 Dependable III.10 V.11 Resourceful I.4 "
+      + "Wary IV.5 Lucky III.9 V.6 Guarded III.6 Respected VI.9 Moderate VII.7"
+
+  // The Hare rescued the Bear (I.7), who then carried it (III.11), and was rescued again (IV.6).
+  tab.click("Bear, 2029")
+  expect traits_shown(tab)
+    == "Ruthless II.6 Dependable I.8 VI.8 Loyal I.7 III.11 Lucky I.7 IV.6 Eager VII.3"
+  expect tab.texts(css("summary")) == ["They are also lucky and eager"]
+}
+
+test "no year's page has a trait without a verse about its animal" {
+  // In the second race, the Elk is generous to the Duck.
+  tab = open_tab(each(known_race.finished, "/?race=2027-otter-7{"-swim".repeat(6)}"))
+  for animal in Animal.all {
+    tab.click(css(".wheel button[aria-label^={animal.title}]"))
+    expect traits_shown(tab).contains("VII.")
+    expect tab.count(css(".trait:has(.verse)")) == tab.count(css(".trait"))
+    expect tab.texts(css(".trait .verse")).all(verse => verse.contains(animal.title))
+  }
 }
 
 test "the threads that are lit join an animal to those it met, and show how they parted" {
