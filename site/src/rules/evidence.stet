@@ -34,18 +34,16 @@ spec fn helped(event: Event, helper: Animal, friend: Animal) -> Bool {
 // Whether `giver` had done `receiver` a kindness before verse `end`, and no wrong since.
 spec fn kindness_stands(race: [Event], end: Int, giver: Animal, receiver: Animal) -> Bool {
   any i in 0..end {
-    helped(race[i], giver, receiver) and every later in i + 1..end {
-      not wronged(race[later], giver, receiver)
-    }
+    helped(race[i], giver, receiver)
+      and every later in i + 1..end { not wronged(race[later], giver, receiver) }
   }
 }
 
 // Whether `giver` had done `receiver` a wrong before verse `end`, and no kindness since.
 spec fn wrong_stands(race: [Event], end: Int, giver: Animal, receiver: Animal) -> Bool {
   any i in 0..end {
-    wronged(race[i], giver, receiver) and every later in i + 1..end {
-      not helped(race[later], giver, receiver)
-    }
+    wronged(race[i], giver, receiver)
+      and every later in i + 1..end { not helped(race[later], giver, receiver) }
   }
 }
 
@@ -122,14 +120,32 @@ pub spec fn supports(almanac: Almanac, verdict: Verdict) -> Bool {
   race = almanac.chronicle.verses
   if verdict.verses.is_empty() or not verdict.verses.all(i => 0 <= i < race.size) { return false }
 
-  have_met = race.any(event => met(event, verdict.first, verdict.second))
+  (first, second) = (verdict.first, verdict.second)
+  are_strangers = not have_met(race, first, second)
   match verdict.bond {
-    :sworn | :indebted | :mended | :soured | :grudge | :feud => deeds_support(race, verdict)
-    :neck_and_neck | :distant => not have_met and landings_support(race, verdict)
-    :mirror => verdict.first == verdict.second
-      and race[verdict.verses[0]] is :land(it, _)
-      and it == verdict.first
-    else => not have_met and third_supports(race, verdict)
+    :sworn | :indebted | :mended | :soured | :grudge | :feud =>
+      verdict.third is none and deeds_support(race, verdict)
+    :neck_and_neck | :distant => verdict.third is none
+      and are_strangers
+      and not are_linked(race, first, second)
+      and landings_support(race, verdict)
+    :mirror => verdict.third is none
+      and first == second
+      and verdict.verses is [only]
+      and race[only] is :land(it, _)
+      and it == first
+    else => are_strangers and third_supports(race, verdict)
+  }
+}
+
+pub spec fn have_met(race: [Event], one: Animal, another: Animal) -> Bool {
+  race.any(event => met(event, one, another))
+}
+
+// Whether there's an animal that both of these had to do with.
+pub spec fn are_linked(race: [Event], one: Animal, another: Animal) -> Bool {
+  any third: Animal {
+    have_met(race, one, third) and have_met(race, another, third)
   }
 }
 

@@ -71,6 +71,10 @@ pub fn verdict(almanac: Almanac, one: Animal, another: Animal) -> Verdict {
     else by_their_landings(almanac, early, late)
 }
 
+pub proof fn it_is_no_matter_who_asks(almanac: Almanac, one: Animal, another: Animal) {
+  claim verdict(almanac, one, another) == verdict(almanac, another, one)
+}
+
 // Every pair has a verdict, but this is none unless the two had to do with each other.
 pub fn by_their_deeds(chronicle: Chronicle, one: Animal, another: Animal) -> Verdict? {
   verses = chronicle.dealings(one, another)
@@ -103,6 +107,8 @@ fn has_deed(chronicle: Chronicle, giver: Animal, receiver: Animal, is_betrayal: 
 type Role = friend | victim | culprit
 
 fn role_toward(chronicle: Chronicle, animal: Animal, third: Animal) -> (Role, Int)? {
+  claim (result is not none) == evidence.have_met(chronicle.verses, animal, third)
+
   verse = try chronicle.dealings(animal, third).last()
   act = try chronicle.act_at(verse)
   if not act.deed.is_betrayal { return (:friend, verse) }
@@ -131,16 +137,29 @@ fn through(chronicle: Chronicle, first: Animal, second: Animal, third: Animal) -
   Verdict { bond, first, second, third, verses: [first_verse, second_verse] }
 }
 
+fn either_way_through(
+  chronicle: Chronicle,
+  one: Animal,
+  another: Animal,
+  third: Animal,
+) -> Verdict? {
+  spec race = chronicle.verses
+  claim (result is not none)
+    == (evidence.have_met(race, one, third) and evidence.have_met(race, another, third))
+
+  through(chronicle, one, another, third) else through(chronicle, another, one, third)
+}
+
 // Several animals may link the two. The bond that's listed first makes the best story.
 fn by_a_third(chronicle: Chronicle, one: Animal, another: Animal) -> Verdict? {
   claim if result is some(found) {
     found.is_about(one, another) and evidence.third_supports(chronicle.verses, found)
   }
 
+  claim (result is none) == not evidence.are_linked(chronicle.verses, one, another)
+
   Animal.all
-    .filter_map(
-      third => through(chronicle, one, another, third) else through(chronicle, another, one, third)
-    )
+    .filter_map(third => either_way_through(chronicle, one, another, third))
     .min_by(found => Int(found.bond))
 }
 

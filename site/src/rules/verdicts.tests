@@ -1,4 +1,4 @@
-import ./events { Event }
+import ./events { Deed, Event }
 import ./staging { act, almanac_of, finds, random_race }
 
 fn fox_and_hare(events: [Event]) -> (Bond, Animal, List<Int>) {
@@ -29,6 +29,16 @@ test "two who never met are judged by an animal that both did" {
   expect fox_and_hare(fox_wrongs + hare_is_helped) == (:at_odds, :fox, [1, 4])
   expect fox_and_hare(fox_is_wronged + hare_is_helped) == (:divided, :fox, [1, 4])
   expect fox_and_hare(finds(:fox, :rescue, :bear) + hare_is_helped).0 == :mutual_friend
+}
+
+test "a third links two strangers, whatever it was to each and whichever landed first" {
+  // Nobody swims, so the deeds alone decide which of the two lands first.
+  (fox_deed, hare_deed) = (each(Deed.rescue, Deed.abandon), each(Deed.rescue, Deed.abandon))
+  third = each(Animal.mouse, Animal.bear)
+  with_fox = each(finds(:fox, fox_deed, third), finds(third, fox_deed, :fox))
+  with_hare = each(finds(:hare, hare_deed, third), finds(third, hare_deed, :hare))
+  found = verdict(almanac_of(with_fox + with_hare), :fox, :hare)
+  expect found.third == third and found.verses.sorted() == [1, with_fox.size + 1]
 }
 
 test "a friendship that ended in betrayal doesn't make a mutual friend" {
