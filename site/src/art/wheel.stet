@@ -1,7 +1,7 @@
 // The wheel of years. A thread joins each pair of animals that had to do with each other.
 import ../rules/almanac { Almanac }
 import ../rules/animals { Animal }
-import ../rules/verdicts { Verdict }
+import ../rules/threads { Thread, threads }
 import ./faces { Portrait }
 
 const full_turn = 6.283185307179586
@@ -13,7 +13,7 @@ const animal_radius = 40.0
 // With one animal lit, so are all its threads. With more, just the threads between them are,
 // and with none, every thread is.
 pub view Wheel(almanac: Almanac, lit: List<Animal>, on.pick: Animal) {
-  live threads = meetings(almanac)
+  live meetings = threads(almanac.chronicle)
 
   <div class="wheel" role="group" aria-label="The wheel of years">
     <svg viewBox="0 0 100 100" aria-hidden="true">
@@ -24,13 +24,13 @@ pub view Wheel(almanac: Almanac, lit: List<Animal>, on.pick: Animal) {
       for rank in 0..12 {
         <path class="rim" d="M50 0.4V20" transform="rotate({15 + 30 * rank} 50 50)"/>
       }
-      for thread in @threads key (thread.first, thread.second) {
+      for thread in @meetings key (thread.giver, thread.receiver) {
         <path
           class="thread"
-          class.bitter={thread.bond.harmony <= 2}
+          class.bitter={thread.is_bitter}
           class.lit={is_lit(thread, lit)}
-          data-pair="{thread.first.name}-{thread.second.name}"
-          d={curve(almanac.cycle.rank_of(thread.first), almanac.cycle.rank_of(thread.second))}
+          data-pair="{thread.giver.name}-{thread.receiver.name}"
+          d={curve(almanac.cycle.rank_of(thread.giver), almanac.cycle.rank_of(thread.receiver))}
         />
       }
       for rank, animal in almanac.cycle.order key rank {
@@ -56,19 +56,8 @@ pub view Wheel(almanac: Almanac, lit: List<Animal>, on.pick: Animal) {
   </div>
 }
 
-fn meetings(almanac: Almanac) -> List<Verdict> {
-  var found = List<Verdict>()
-  for i, one in Animal.all {
-    for another in Animal.all[..i] {
-      if verdicts.by_their_deeds(almanac.chronicle, one, another) is some(it) { found.push(it) }
-    }
-  }
-
-  found
-}
-
-fn is_lit(thread: Verdict, lit: [Animal]) -> Bool {
-  ends = lit.count(animal => animal == thread.first or animal == thread.second)
+fn is_lit(thread: Thread, lit: [Animal]) -> Bool {
+  ends = lit.count(animal => animal == thread.giver or animal == thread.receiver)
   ends == min(lit.size, 2)
 }
 

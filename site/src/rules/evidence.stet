@@ -4,6 +4,7 @@ import ./almanac { Almanac }
 import ./animals { Animal }
 import ./chronicle { Chronicle }
 import ./events { Deed, Event }
+import ./threads { Thread }
 import ./traits { Quality }
 import ./verdicts { Verdict }
 
@@ -174,6 +175,37 @@ spec fn deeds_support(race: [Event], verdict: Verdict) -> Bool {
 
 spec fn is_last_word(race: [Event], verse: Int, one: Animal, another: Animal) -> Bool {
   every later in verse + 1..race.size { not met(race[later], one, another) }
+}
+
+// Whether the last deed between these two was a betrayal.
+pub spec fn parted_badly(race: [Event], one: Animal, another: Animal) -> Bool {
+  any i in 0..race.size {
+    (wronged(race[i], one, another) or wronged(race[i], another, one))
+      and is_last_word(race, i, one, another)
+  }
+}
+
+// Whether the wheel may draw this thread.
+pub spec fn bears_out(race: [Event], thread: Thread) -> Bool {
+  have_met(race, thread.giver, thread.receiver)
+    and thread.is_bitter == parted_badly(race, thread.giver, thread.receiver)
+}
+
+// Whether the race bears out this many moons, out of five, for these two.
+pub spec fn earns(race: [Event], one: Animal, another: Animal, moons: Int) -> Bool {
+  is_spotless = not race.any(event => wronged(event, one, another) or wronged(event, another, one))
+  is_mutual = race.any(event => helped(event, one, another))
+    and race.any(event => helped(event, another, one))
+
+  if not have_met(race, one, another) {
+    2 <= moons <= 4
+  } else if parted_badly(race, one, another) {
+    1 <= moons <= 2
+  } else if is_spotless and is_mutual {
+    moons == 5
+  } else {
+    moons == 4
+  }
 }
 
 pub spec fn third_supports(race: [Event], verdict: Verdict) -> Bool {

@@ -58,6 +58,7 @@ pub fn Verdict.cast(self) -> List<Animal> {
 pub fn verdict(almanac: Almanac, one: Animal, another: Animal) -> Verdict {
   claim result.is_about(one, another) and (result.bond == :mirror) == (one == another)
   claim evidence.supports(almanac, result)
+  claim evidence.earns(almanac.chronicle.verses, one, another, result.bond.harmony)
 
   // Putting the pair in the order of landing makes it no matter who asks.
   is_in_order = almanac.cycle.rank_of(one) <= almanac.cycle.rank_of(another)
@@ -76,7 +77,7 @@ pub proof fn it_is_no_matter_who_asks(almanac: Almanac, one: Animal, another: An
 }
 
 // Every pair has a verdict, but this is none unless the two had to do with each other.
-pub fn by_their_deeds(chronicle: Chronicle, one: Animal, another: Animal) -> Verdict? {
+fn by_their_deeds(chronicle: Chronicle, one: Animal, another: Animal) -> Verdict? {
   verses = chronicle.dealings(one, another)
   last = try chronicle.act_at(try verses.last())
   (first, second) = (last.giver(), last.receiver())

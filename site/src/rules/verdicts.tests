@@ -68,3 +68,13 @@ test "a verdict is the same whoever asks, and cites only verses about the pair" 
   expect cited.all(event => event.names(one) or event.names(another))
   expect cited.any(event => event.names(one)) and cited.any(event => event.names(another))
 }
+
+fn bonds_with(moons: Int) -> List<Bond> { Bond.all.filter(bond => bond.harmony == moons) }
+
+test "the moons that each bond gets" {
+  expect bonds_with(1) == [:grudge, :feud]
+  expect bonds_with(2) == [:soured, :at_odds, :divided]
+  expect bonds_with(3) == [:accomplices, :neck_and_neck, :distant, :mirror]
+  expect bonds_with(4) == [:indebted, :mended, :fellow_victims, :avenged, :mutual_friend]
+  expect bonds_with(5) == [:sworn]
+}

@@ -87,3 +87,14 @@ test "the threads that are lit join an animal to those it met, and show how they
   expect tab.count(css(".thread.lit")) == 3
   expect tab.attribute(css(".thread.lit.bitter"), "data-pair") == "bear-mouse"
 }
+
+test "every pair that met has a thread, and only those that parted badly are bitter" {
+  tab = open_tab(known_race.finished)
+  expect tab.count(css(".thread")) == 15 and tab.count(css(".thread.bitter")) == 3
+  for pair in ["elk-otter", "bear-mouse", "frog-tortoise"] {
+    expect tab.count(css(".thread.bitter[data-pair={pair}]")) == 1
+  }
+
+  expect tab.texts(css(".legend .bitter")) == ["parted badly"]
+  expect tab.texts(css(".legend .warm")) == ["parted as friends"]
+}
