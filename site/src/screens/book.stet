@@ -3,7 +3,7 @@ import widgets/tabs
 import ../art/wheel { Wheel }
 import ../rules/almanac { Almanac }
 import ../rules/animals { Animal }
-import ../rules/verdicts { Verdict }
+import ../rules/person { pair_of }
 import ../sharing
 import ./chronicle_page { ChroniclePage }
 import ./pair_page { PairPage }
@@ -23,11 +23,11 @@ pub view Book(almanac: Almanac, hero: Animal) {
   var shown = hero
   var cited: Int? = none
 
-  live signs = [@one, @another].filter_map(person => person.animal(almanac.cycle))
-  live verdict: Verdict? = if @signs is [a, b] { verdicts.verdict(almanac, a, b) } else { none }
+  live signs = [@one, @another].filter_map(it => it.animal(almanac.cycle))
+  live pair = pair_of(almanac, @one, @another)
   live lit: List<Animal> = match @chapter {
     :years => [@shown]
-    :pair => if @verdict is some(found) { found.cast() } else { @signs }
+    :pair => if @pair is some(found) { found.verdict.cast() } else { @signs }
     :race => []
   }
 
@@ -78,7 +78,7 @@ pub view Book(almanac: Almanac, hero: Animal) {
             almanac={almanac}
             one={edit @one}
             another={edit @another}
-            verdict={@verdict}
+            pair={@pair}
             on.cite={@cited = value}
           />
           :race => <ChroniclePage chronicle={almanac.chronicle} on.cite={@cited = value}/>

@@ -11,3 +11,13 @@
 // The order is Duck, Boar, Bear, Badger, Frog, Hare, Otter, Fox, Elk, Tortoise, Mouse, Hedgehog.
 pub const last_stretch = "/?race=2027-otter-7-ride.elk-spring.elk-rescue.mouse-swim-swim"
 pub const finished = "{last_stretch}-swim"
+
+// A second race, with more ill feeling in it.
+//
+// Fox and Boar: the Fox abandons the Boar (I.4), the Boar abandons the Fox (III.6), the Fox pushes
+// the Boar ahead (IV.4), and then rides it (VI.4).
+// Frog and Boar: the Frog abandons the Boar (II.7), and that's all.
+//
+// The order is Tortoise, Bear, Otter, Frog, Elk, Hare, Hedgehog, Duck, Badger, Mouse, Boar, Fox.
+pub const fox_last_stretch = "/?race=2027-fox-18-abandon.boar-swim-rescue.duck-push.boar-rescue.frog"
+pub const fox_finished = "{fox_last_stretch}-ride.boar"

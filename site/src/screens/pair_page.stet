@@ -2,7 +2,7 @@
 import ../art/faces { Portrait }
 import ../rules/almanac { Almanac }
 import ../rules/animals { Animal }
-import ../rules/person { Person }
+import ../rules/person { Pair, Person }
 import ../rules/traits
 import ../rules/verdicts { Verdict }
 import ../sharing
@@ -14,7 +14,7 @@ pub view PairPage(
   almanac: Almanac,
   edit one: Person,
   edit another: Person,
-  verdict: Verdict?,
+  pair: Pair?,
   on.cite: Int,
 ) {
   <div class="people">
@@ -22,14 +22,12 @@ pub view PairPage(
     <PersonFields almanac={almanac} person={edit @another} which="Second" id="second-year"/>
   </div>
   <div aria-live="polite">
-    if verdict is some(found) {
-      is_in_order = @one.animal(almanac.cycle) == found.first
-      (first, second) = if is_in_order { (@one, @another) } else { (@another, @one) }
+    if pair is some(found) {
       <Reading
         almanac={almanac}
-        verdict={found}
-        first={first.called(found.first)}
-        second={second.called(found.second)}
+        verdict={found.verdict}
+        first={found.first.called(found.verdict.first)}
+        second={found.second.called(found.verdict.second)}
         on.cite={on.cite(value)}
       />
       <p class="send">

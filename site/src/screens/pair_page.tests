@@ -35,6 +35,24 @@ test "each person is given their own animal's part, whichever is typed first" {
   expect tab.has_text(css(".forecast"), "Ana gets a better offer, and Bo hears about it")
 }
 
+test "in a grudge, it's the one who was wronged who will never trust the other" {
+  // Ana is a Frog, and Bo is the Boar that it left in the net.
+  people =
+    each("year1=1994&name1=Ana&year2=1989&name2=Bo", "year1=1989&name1=Bo&year2=1994&name2=Ana")
+  tab = open_tab("{known_race.fox_finished}&{people}")
+  expect tab.has_text(css(".forecast"), "Bo will never quite trust Ana.")
+  expect tab.texts(css(".grounds p")) == ["The Frog betrayed the Boar, and never made up for it."]
+  expect tab.texts(css(".grounds .verse"))
+    == ["II.7 The Frog left the Boar in the net, and took the good current."]
+  expect tab.count(css(".moons .full")) == 1
+  expect tab.name_of(css(".moons")) == "Harmony: 1 of 5 moons"
+  expect tab.count(css(".thread.lit")) == 1 and tab.count(css(".thread.lit.bitter")) == 1
+
+  // The Frog left the Boar and the Duck stuck. The Boar paid the Fox back.
+  expect tab.texts(css(".trait h3, .trait b"))
+    == ["Ana is driven", "II.7", "VI.7", "Bo is vengeful", "I.4", "III.6"]
+}
+
 test "a pair who never met are read through a third, who is lit on the wheel" {
   // The Bear tipped off the Mouse, whom the Otter rescued.
   tab = read_for("1997", "1993")
