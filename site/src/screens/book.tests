@@ -59,6 +59,11 @@ test "a year's page has all of its animal's conduct, with the strongest trait fi
   expect traits_shown(tab)
     == "Ruthless II.6 Dependable I.8 VI.8 Loyal I.7 III.11 Lucky I.7 IV.6 Eager VII.3"
   expect tab.texts(css("summary")) == ["They are also lucky and eager"]
+  expect tab.texts(css(".trait p"))[0].starts_with("They will carry you a long way")
+
+  // Only the deeds are colored, and only the ditching as a betrayal.
+  expect tab.texts(css(".trait .betrayal b")) == ["II.6"]
+  expect tab.texts(css(".trait .kindness b")) == ["I.8", "VI.8", "I.7", "III.11", "I.7", "IV.6"]
 }
 
 test "no year's page has a trait without a verse about its animal" {

@@ -1,5 +1,5 @@
 import ../rules/almanac { Almanac }
-import ../rules/staging { act, almanac_of, random_race }
+import ../rules/staging { act, almanac_of, chronicle_of, random_race }
 
 test "verses are numbered within their stretch, and told in its words" {
   chronicle = almanac_of([
@@ -21,4 +21,79 @@ test "each verse has its own number, and a deed names its doer first" (hero: Ani
     expect text(chronicle, i).starts_with("The {it.doer.title} ")
     expect text(chronicle, i).contains("the {it.other.title}")
   }
+}
+
+// The last of these events as it's told in the Reeds, in an even verse and in an odd one.
+fn tellings(events: [Event]) -> List<Text> {
+  [10, 11].map(verse => {
+    padding = List.filled(verse + 1 - events.size, Event.enter(:reeds))
+    text(chronicle_of(padding + events), verse)
+  })
+}
+
+fn twice(words: Str) -> List<Text> { [words, words] }
+
+test "each kindness is told the way round that it happened" {
+  expect tellings([act(:fox, :ride, :bear)])
+    == ["The Fox climbed onto the Bear’s back.", "The Fox begged a ride, and the Bear made room."]
+  expect tellings([act(:bear, :carry, :fox)])
+    == twice("The Bear took the Fox aboard without being asked.")
+  expect tellings([:snag(:bear), act(:fox, :rescue, :bear)]) == [
+    "The Fox heard the Bear cry out in the net, and went to the rescue.",
+    "The Fox turned aside and hauled the Bear out of the net.",
+  ]
+  expect tellings([act(:fox, :push, :bear)]) == [
+    "The Fox put a shoulder behind the Bear, and pushed.",
+    "The Fox gave up a stroke to push the Bear ahead.",
+  ]
+  expect tellings([act(:fox, :ride, :bear), act(:fox, :thank, :bear)])
+    == twice("The Fox slid off the Bear’s back, and said thank you.")
+}
+
+test "each betrayal is told the way round that it happened" {
+  aboard = act(:fox, :ride, :bear)
+  expect tellings([:snag(:bear), act(:fox, :abandon, :bear)]) == [
+    "The Fox left the Bear in the net, and took the good current.",
+    "The Fox looked the Bear in the eye, there in the net, and swam on.",
+  ]
+  expect tellings([aboard, act(:bear, :ditch, :fox)])
+    == twice("The Bear rolled over, and tipped the Fox into the river.")
+  expect tellings([aboard, act(:fox, :spring, :bear)])
+    == twice("The Fox sprang off the Bear’s head, and the Bear went under.")
+}
+
+test "a verse that isn't a deed tells of the river as that verse left it" {
+  expect tellings([:keep_on(:fox)]) == twice("The Fox swam straight on.")
+  expect tellings([act(:fox, :ride, :bear), :keep_on(:fox)])
+    == twice("The Fox sat tight on the Bear’s back.")
+  expect tellings([:snag(:fox), :struggle(:fox)])
+    == twice("Nobody freed the Fox, who fought clear of the net alone.")
+
+  // The Mouse is ahead of the rest on a tie until they swim, and the Duck loves the Reeds.
+  expect tellings([:swim]) == twice("The Duck led them out of the Reeds.")
+}
+
+test "each landing is told with its place" {
+  chronicle = almanac_of([:swim]).chronicle
+  expect text(chronicle, 1) == "The Elk was first up the far bank."
+  expect text(chronicle, 2) == "The Hare came ashore 2nd."
+  expect text(chronicle, 3) == "The Bear came ashore 3rd."
+  expect text(chronicle, 11) == "The Duck came ashore 11th."
+  expect text(chronicle, 12) == "The Otter came ashore last of all."
+}
+
+test "each stretch has its own numeral, name and hazard" {
+  (stretch, numeral, name, snag, trap) = each(
+    (Stretch.shallows, "I", "the Shallows", "black mud", "the mud"),
+    (Stretch.reeds, "II", "the Reeds", "eel net", "the net"),
+    (Stretch.rapids, "III", "the Rapids", "the rocks", "the rocks"),
+    (Stretch.fog, "IV", "the Fog", "of driftwood", "the driftwood"),
+    (Stretch.whirlpool, "V", "the Whirlpool", "the spin", "the spin"),
+    (Stretch.lilies, "VI", "the Lilies", "lily stems", "the stems"),
+  )
+
+  chronicle = chronicle_of([:enter(stretch), :snag(:fox), :struggle(:fox)])
+  expect text(chronicle, 0).contains(name) and place(chronicle, 0) == name
+  expect text(chronicle, 1).contains(snag) and text(chronicle, 2).contains(trap)
+  expect number(chronicle, 2) == "{numeral}.3"
 }
