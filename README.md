@@ -15,7 +15,8 @@ It's written in Stet, whose pages are experimental. It needs Node 22.15 or later
 
 - An animal swims three lengths more in the water that it loves, and three fewer in the water that it dreads. A rider goes at its carrier's pace, and every two stone aboard, or part of two, cost a length.
 - You can ride, carry or push an animal within five lengths. A cry for help is heard at any distance, and an animal that nobody frees loses four lengths.
-- The Rapids and the Whirlpool catch you unless you're riding. An animal won't share a ride with one whose last deed to it was a betrayal, and after two betrayals only your friends will rescue you.
+- The Rapids and the Whirlpool catch you unless you're riding. After two betrayals, only your friends will rescue you.
+- A rival won't share a ride with an animal whose last deed to it was a betrayal. You aren't bound by that: you may still choose to ride or carry an animal that betrayed you, as long as it has no grudge against you. The Fox does so in verse VI.4 of `?race=2027-fox-18-abandon.boar-swim-rescue.duck-push.boar-rescue.frog-ride.boar`.
 - A rider lands just after its carrier. Any other tie goes to the smaller swimmer.
 - The winner names the year in which the race was started (by UTC), and the runner-up names the next. Years are calendar years, written with four digits.
 - The address holds the whole race, so a reload loses no move and a link shows a friend the same almanac. A link to a reading also holds the two names and years. Your last twelve races are kept in the browser, and the page sends nothing anywhere.

@@ -48,21 +48,39 @@ spec fn wrong_stands(race: [Event], end: Int, giver: Animal, receiver: Animal) -
   }
 }
 
+// Whether, as things now stand, the last thing that `other` did to the animal was a wrong.
+pub spec fn resents(race: [Event], animal: Animal, other: Animal) -> Bool {
+  wrong_stands(race, race.size, other, animal)
+}
+
+// The same, for a kindness.
+pub spec fn owes(race: [Event], animal: Animal, other: Animal) -> Bool {
+  kindness_stands(race, race.size, other, animal)
+}
+
+pub spec fn betrayals_by(race: [Event], animal: Animal) -> Int {
+  race.count(
+    event => did(event, animal, :abandon)
+      or did(event, animal, :ditch)
+      or did(event, animal, :spring)
+  )
+}
+
 // Whether this verse gives the animal this quality. A verse gives an animal one at most, so a
 // rescue that repays a kindness is loyal and isn't also brave.
 pub spec fn shows(chronicle: Chronicle, verse: Int, animal: Animal, quality: Quality) -> Bool {
   event = chronicle.verses.get(verse) else return false
   other = if event is :act(act) { act.other } else { animal }
-  owes = kindness_stands(chronicle.verses, verse, other, animal)
-  resents = wrong_stands(chronicle.verses, verse, other, animal)
-  is_unprompted = not owes and not resents
+  is_grateful = kindness_stands(chronicle.verses, verse, other, animal)
+  is_bitter = wrong_stands(chronicle.verses, verse, other, animal)
+  is_unprompted = not is_grateful and not is_bitter
   is_favor = did(event, animal, :carry) or did(event, animal, :rescue) or did(event, animal, :push)
 
   match quality {
-    :loyal => is_favor and owes
-    :forgiving => is_favor and resents
-    :faithless => (did(event, animal, :abandon) or did(event, animal, :ditch)) and owes
-    :vengeful => wronged(event, animal, other) and resents
+    :loyal => is_favor and is_grateful
+    :forgiving => is_favor and is_bitter
+    :faithless => (did(event, animal, :abandon) or did(event, animal, :ditch)) and is_grateful
+    :vengeful => wronged(event, animal, other) and is_bitter
     :resourceful => did(event, animal, :ride)
     :generous => did(event, animal, :carry) and is_unprompted
     :brave => did(event, animal, :rescue) and is_unprompted
@@ -71,7 +89,7 @@ pub spec fn shows(chronicle: Chronicle, verse: Int, animal: Animal, quality: Qua
     :driven => did(event, animal, :abandon) and is_unprompted
     :ruthless => did(event, animal, :ditch) and is_unprompted
     // Every rider owes its carrier, so springing off isn't counted as faithless.
-    :cunning => did(event, animal, :spring) and not resents
+    :cunning => did(event, animal, :spring) and not is_bitter
     :dependable => received(event, animal, :ride)
     :trusting => received(event, animal, :carry)
     :lucky => received(event, animal, :rescue)

@@ -2,6 +2,7 @@
 import ./animals { Animal }
 import ./chronicle { Chronicle, Feeling }
 import ./events { Act, Deed }
+import ./evidence
 import ./river { River }
 
 // Natures are dealt afresh for each race, so the Fox is not always the sly one.
@@ -9,6 +10,26 @@ pub type Nature = kind | plain | sly
 
 // How strongly an animal is drawn to an act, as a weight to draw lots by. Zero is never.
 pub fn urge(chronicle: Chronicle, act: Act, nature: Nature) -> Int {
+  spec race = chronicle.verses
+  claim result >= 0 and (result == 0 or chronicle.river().allows(:act(act)))
+
+  // No rival begins a ride if either of the two is bitter toward the other.
+  claim if result > 0 and act.deed is :ride | :carry {
+    not evidence.resents(race, act.doer, act.other)
+      and not evidence.resents(race, act.other, act.doer)
+  }
+
+  claim if result > 0 and act.deed == :rescue and evidence.betrayals_by(race, act.other) >= 2 {
+    evidence.owes(race, act.doer, act.other)
+  }
+
+  // A friend that's able to help always wants to.
+  claim if act.deed == :rescue
+      and chronicle.river().allows(:act(act))
+      and evidence.owes(race, act.doer, act.other) {
+    result > 0
+  }
+
   river = chronicle.river()
   if not river.allows(:act(act)) or is_refused(chronicle, act) { return 0 }
   if not makes_sense(river, act) { return 0 }
@@ -21,14 +42,15 @@ pub fn urge(chronicle: Chronicle, act: Act, nature: Nature) -> Int {
   temptation(act.deed, feeling, nature)
 }
 
-// Word gets round. After two betrayals, only an animal's friends will rescue it.
+// Word gets round. After two betrayals, a rival will rescue an animal only if it's a friend.
 pub fn is_notorious(chronicle: Chronicle, animal: Animal) -> Bool {
   chronicle.verses.count(
     verse => verse is :act(act) and act.doer == animal and act.deed.is_betrayal
   ) >= 2
 }
 
-// Nobody shares a back with an animal that it's bitter toward.
+// Nobody accepts a ride, or a rider, from an animal that it's bitter toward. This asks only the
+// one who is approached, so the player can still go to an animal that betrayed the hero.
 pub fn is_refused(chronicle: Chronicle, act: Act) -> Bool {
   act.deed is :ride | :carry and chronicle.feeling(act.other, act.doer) == :bitter
 }

@@ -3,6 +3,7 @@ import random
 import ./animals { Animal }
 import ./chronicle { Chronicle }
 import ./events { Act, Deed, Event }
+import ./evidence
 import ./instinct { Nature }
 import ./stretches { Stretch }
 
@@ -41,6 +42,12 @@ pub fn Move.event(self, hero: Animal) -> Event {
 }
 
 pub fn Race.allows(self, move: Move) -> Bool {
+  // Beyond what the river permits, the only bar is a rival who won't share a ride. The hero's own
+  // grudges are the player's to keep or drop.
+  spec is_spurned =
+    move is :act(:ride | :carry, rival) and evidence.resents(@chronicle.verses, rival, @hero)
+  claim result == (not @is_over and @chronicle.river().allows(move.event(@hero)) and not is_spurned)
+
   event = move.event(@hero)
   if event is :act(act) and instinct.is_refused(@chronicle, act) { return false }
   not @is_over and @chronicle.river().allows(event)

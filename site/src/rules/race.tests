@@ -39,6 +39,21 @@ test "rivals remember: none helps or carries an animal that it's bitter toward" 
   }
 }
 
+test "whoever is asked to share a ride, and any rival who asks, bears the other no grudge" (
+  hero: Animal,
+  seed: u32,
+) {
+  var so_far = Chronicle()
+  for verse in random_race(hero, seed).chronicle.verses {
+    if verse is :act(it) and it.deed is :ride | :carry {
+      expect so_far.feeling(it.other, it.doer) != :bitter
+      expect it.doer == hero or so_far.feeling(it.doer, it.other) != :bitter
+    }
+
+    so_far.write(verse)
+  }
+}
+
 test "no move is allowed once the race is over" { expect random_race(:otter, 1).moves().is_empty() }
 
 test "the hero is never taken aboard without choosing to be" (hero: Animal, seed: u32) {

@@ -1,4 +1,5 @@
 import test_tabs { BrowserTab, css, open_tab, role }
+import ./known_race
 
 with test_tabs
 
@@ -48,6 +49,15 @@ test "an animal that you left behind remembers it" {
   expect tab.is_visible("Swim straight on")
   pick(tab, "bear")
   expect tab.has_text(css(".prompt"), "Bitter toward you") and not tab.is_visible("Ride the Bear")
+}
+
+test "you may choose to ride an animal that betrayed you" {
+  // The Boar's last deed to the Fox was to abandon it, but the Fox has since given it a push.
+  tab = open_tab(known_race.fox_last_stretch)
+  pick(tab, "boar")
+  tab.click("Ride the Boar")
+  expect tab.texts(css(".so-far li"))[0] == "VI.4 The Fox climbed onto the Boar’s back."
+  expect tab.address() == known_race.fox_finished
 }
 
 test "the warning about the Rapids comes true" {

@@ -19,5 +19,7 @@ pub const finished = "{last_stretch}-swim"
 // Frog and Boar: the Frog abandons the Boar (II.7), and that's all.
 //
 // The order is Tortoise, Bear, Otter, Frog, Elk, Hare, Hedgehog, Duck, Badger, Mouse, Boar, Fox.
-pub const fox_last_stretch = "/?race=2027-fox-18-abandon.boar-swim-rescue.duck-push.boar-rescue.frog"
+pub const fox_last_stretch =
+  "/?race=2027-fox-18-abandon.boar-swim-rescue.duck-push.boar-rescue.frog"
+
 pub const fox_finished = "{fox_last_stretch}-ride.boar"
