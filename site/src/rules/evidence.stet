@@ -121,6 +121,24 @@ pub spec fn is_an_answer(quality: Quality) -> Bool {
   quality is :loyal | :forgiving | :faithless | :vengeful
 }
 
+// Whether only the player could have chosen this. That includes the hero's being taken aboard.
+pub spec fn is_players_choice(event: Event, hero: Animal) -> Bool {
+  event == :keep_on(hero)
+    or (event is :act(act) and act.doer == hero)
+    or received(event, hero, :carry)
+}
+
+// Whether `later` is `earlier` with more verses, none of which is a landing or the player's choice.
+pub spec fn goes_on_by_itself(earlier: [Event], later: [Event], hero: Animal) -> Bool {
+  earlier.size <= later.size and every i, event in later {
+    if i < earlier.size {
+      event == earlier[i]
+    } else {
+      not is_players_choice(event, hero) and event is not :land(_, _)
+    }
+  }
+}
+
 // Whether the animal did this deed, or had it done to it.
 pub spec fn took_part(event: Event, animal: Animal) -> Bool {
   event is :act(act) and (act.doer == animal or act.other == animal)

@@ -67,6 +67,14 @@ pub fn Race.moves(self) -> List<Move> {
 pub fn Race.play(edit self, move: Move) {
   require @allows(move)
 
+  // The past stands, the player's move comes next, and nothing more is done in the hero's name.
+  claim @hero == old @hero
+  claim evidence.goes_on_by_itself(
+    old @chronicle.verses + [move.event(@hero)],
+    @chronicle.verses,
+    @hero,
+  )
+
   stretch = @chronicle.river().stretch
   start = @chronicle.verses.size
   @chronicle.write(move.event(@hero))
@@ -81,6 +89,9 @@ pub fn Race.play(edit self, move: Move) {
 }
 
 fn Race.enter(edit self, stretch: Stretch) {
+  claim @hero == old @hero
+  claim evidence.goes_on_by_itself(old @chronicle.verses, @chronicle.verses, @hero)
+
   @chronicle.write(:enter(stretch))
   river = @chronicle.river()
   swimmers = Animal.all.filter(animal => animal != @hero and river.allows(:snag(animal)))
@@ -88,6 +99,9 @@ fn Race.enter(edit self, stretch: Stretch) {
 }
 
 fn Race.swim(edit self) {
+  claim @hero == old @hero
+  claim evidence.goes_on_by_itself(old @chronicle.verses, @chronicle.verses, @hero)
+
   for animal in Animal.all {
     if @chronicle.river().is_snagged(animal) { @chronicle.write(:struggle(animal)) }
   }
@@ -97,6 +111,9 @@ fn Race.swim(edit self) {
 
 // Draws lots for one act toward one of `targets`, if anyone wants to do anything.
 fn Race.let_a_rival_act(edit self, start: Int, targets: [Animal]) {
+  claim @hero == old @hero
+  claim evidence.goes_on_by_itself(old @chronicle.verses, @chronicle.verses, @hero)
+
   acts = @open_acts(start, targets)
   urges = acts.map(act => F64(@urge(act)))
   if @luck.weighted(urges) is some(index) { @chronicle.write(:act(acts[index])) }
@@ -105,6 +122,8 @@ fn Race.let_a_rival_act(edit self, start: Int, targets: [Animal]) {
 // An animal that has had a part in an act since verse `start` begins no other, so nobody is thrown
 // off a back that it has only just climbed on. Whether the hero rides is for the player to choose.
 fn Race.open_acts(self, start: Int, targets: [Animal]) -> List<Act> {
+  claim every act in result { not evidence.is_players_choice(:act(act), @hero) }
+
   var acts = List<Act>()
   for doer in Animal.all {
     is_busy = @chronicle.verses[start..].any(verse => verse is :act(_) and verse.names(doer))

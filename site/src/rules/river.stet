@@ -120,6 +120,17 @@ pub fn River.after(self, event: Event) -> River {
     }
   }
 
+  claim if event is :snag(animal) { result.is_snagged(animal) }
+  claim if event is :struggle(animal) { @is_snagged(animal) and not result.is_snagged(animal) }
+
+  // Nobody boards, gets off, is caught or is freed in a verse that doesn't name it.
+  claim every animal: Animal {
+    if not event.names(animal) {
+      result.carrier_of(animal) == @carrier_of(animal)
+        and result.is_snagged(animal) == @is_snagged(animal)
+    }
+  }
+
   var next = self
   match event {
     :enter(stretch) => next.stretch = stretch
@@ -190,8 +201,57 @@ fn River.free(edit self, animal: Animal, cost: Int = 0) {
 pub fn River.standings(self) -> List<Animal> {
   claim is_permutation(result, Animal.all)
   claim every i in 1..result.size { @distance(result[i - 1]) >= @distance(result[i]) }
+  claim every i in 1..result.size {
+    (ahead, behind) = (result[i - 1], result[i])
+    if @distance(ahead) == @distance(behind) {
+      @swimmer_for(ahead).weight <= @swimmer_for(behind).weight
+    }
+  }
 
-  Animal.all.sorted_by(
-    animal => (-@distance(animal), Int(@swimmer_for(animal)), @is_riding(animal))
-  )
+  // Only a fellow rider comes between a carrier and its rider.
+  claim every i, animal in result {
+    if @carrier_of(animal) is some(carrier) { i > 0 and @swimmer_for(result[i - 1]) == carrier }
+  }
+
+  order = Animal.all.sorted_by(animal => @standing_key(animal))
+
+  // The animals are listed from the lightest to the heaviest.
+  prove every one: Animal {
+    every another: Animal {
+      if Int(one) <= Int(another) { one.weight <= another.weight }
+    }
+  }
+
+  prove every i in 1..order.size { @standing_key(order[i - 1]) <= @standing_key(order[i]) }
+  prove every i in 0..order.size {
+    if @carrier_of(order[i]) is some(carrier) { i > 0 and @swimmer_for(order[i - 1]) == carrier }
+  } by {
+    a_rider_follows_its_carrier(self, order, i)
+  }
+
+  order
+}
+
+fn River.standing_key(self, animal: Animal) -> (Int, Int, Bool) {
+  (-@distance(animal), Int(@swimmer_for(animal)), @is_riding(animal))
+}
+
+// A carrier sorts before its rider, and whatever is between the two has the same swimmer.
+proof fn a_rider_follows_its_carrier(river: River, order: [Animal], i: Int) {
+  require 0 <= i < order.size
+  require every animal: Animal { order.has(animal) }
+  require every later in 0..order.size {
+    every earlier in 0..later {
+      river.standing_key(order[earlier]) <= river.standing_key(order[later])
+    }
+  }
+
+  claim if river.carrier_of(order[i]) is some(carrier) {
+    i > 0 and river.swimmer_for(order[i - 1]) == carrier
+  }
+
+  carrier = river.carrier_of(order[i]) else return
+  prove order.has(carrier)
+  place = order.find(carrier) else return
+  prove place < i
 }

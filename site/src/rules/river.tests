@@ -61,3 +61,10 @@ test "whatever is tried, no back has too much on it" (events: List<Event>) {
     }
   }
 }
+
+test "a rider lands just after its carrier, and another tie goes to the smaller swimmer" {
+  river =
+    river_after([act(:mouse, :ride, :bear), act(:elk, :carry, :hare), act(:frog, :ride, :bear)])
+  expect river.standings()[..3] == [:hedgehog, :duck, :otter]
+  expect river.standings()[7..] == [:elk, :hare, :bear, :mouse, :frog]
+}
