@@ -27,6 +27,7 @@ pub data Pair { verdict: Verdict, first: Person, second: Person }
 // This is none until both years have been given.
 pub fn pair_of(almanac: Almanac, one: Person, another: Person) -> Pair? {
   spec cycle = almanac.cycle
+  claim never panics
   claim (result is none) == (one.animal(cycle) is none or another.animal(cycle) is none)
 
   // Both people are in it, and each has the part that their own animal played.

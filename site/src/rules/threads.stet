@@ -33,6 +33,7 @@ fn threads_to_smaller(chronicle: Chronicle, one: Animal) -> List<Thread> {
 }
 
 pub fn threads(chronicle: Chronicle) -> List<Thread> {
+  claim never panics
   claim every thread in result { evidence.bears_out(chronicle.verses, thread) }
   claim every one: Animal {
     every another: Animal {

@@ -110,6 +110,7 @@ fn trait_of(chronicle: Chronicle, animal: Animal, quality: Quality) -> Trait {
 
 // The traits of an animal's year, with the strongest first.
 pub fn character(almanac: Almanac, animal: Animal) -> List<Trait> {
+  claim never panics
   claim not result.is_empty()
   claim every found in result {
     not found.verses.is_empty() and every verse in found.verses {

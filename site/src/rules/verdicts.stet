@@ -56,6 +56,7 @@ pub fn Verdict.cast(self) -> List<Animal> {
 }
 
 pub fn verdict(almanac: Almanac, one: Animal, another: Animal) -> Verdict {
+  claim never panics
   claim result.is_about(one, another) and (result.bond == :mirror) == (one == another)
   claim evidence.supports(almanac, result)
   claim evidence.earns(almanac.chronicle.verses, one, another, result.bond.harmony)
