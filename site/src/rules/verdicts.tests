@@ -41,6 +41,14 @@ test "a third links two strangers, whatever it was to each and whichever landed 
   expect found.third == third and found.verses.sorted() == [1, with_fox.size + 1]
 }
 
+test "of several thirds, the one with the strongest story is chosen" {
+  (friend, bully) = each((Animal.mouse, Animal.bear), (Animal.bear, Animal.mouse))
+  befriended = finds(friend, :rescue, :fox) + finds(friend, :rescue, :hare)
+  bullied = finds(bully, :abandon, :fox) + finds(bully, :abandon, :hare)
+  found = verdict(almanac_of(befriended + bullied), :fox, :hare)
+  expect found.bond == :fellow_victims and found.third == bully
+}
+
 test "a friendship that ended in betrayal doesn't make a mutual friend" {
   events = finds(:fox, :rescue, :bear) + finds(:bear, :rescue, :hare) + finds(:bear, :abandon, :fox)
   expect fox_and_hare(events) == (:divided, :fox, [5, 3])

@@ -24,6 +24,9 @@ test "the wheel has the years in the order of landing" {
     tab.click("{name}, {2027 + rank}")
     expect tab.is_visible("The Year of the {name}")
     expect tab.texts(css(".placing"))[0].starts_with(places[rank])
+    expect tab.has_text(css(".placing"), "the hero of this race") == (name == "Otter")
+    expect tab.attribute(css(".medallion .face"), "data-animal") == name.lower_ascii()
+    expect tab.attribute(css(".wheel button.lit .face"), "data-animal") == name.lower_ascii()
     expect tab.texts(css(".years li")) == List.filled_by(9, i => "{1931 + rank + 12 * i}")
   }
 }

@@ -26,6 +26,10 @@ test "a rider can sit tight, get off with thanks or spring off" {
   expect tab.count(css(".hero.riding")) == 1
   tab.click("Skip ahead")
   expect tab.is_visible("Sit tight") and tab.is_visible("Thank the Elk and get off")
+  expect tab.texts(css(".kind-ride b")).has("Thank the Elk and get off")
+
+  // The Elk dreads the Reeds, and has the Frog aboard too, so it swims 8 less 2.
+  expect tab.texts(css(".prompt b")) == ["The Elk will carry you 6 lengths here."]
   tab.click("Spring off the Elk")
   expect tab.texts(role(:status))
     == ["The Otter sprang off the Elk’s head, and the Elk went under."]
@@ -49,6 +53,34 @@ test "an animal that you left behind remembers it" {
   expect tab.is_visible("Swim straight on")
   pick(tab, "bear")
   expect tab.has_text(css(".prompt"), "Bitter toward you") and not tab.is_visible("Ride the Bear")
+}
+
+test "an animal that you rescued remembers that too" {
+  tab = open_tab("{start}-rescue.bear")
+  pick(tab, "bear")
+  expect tab.has_text(css(".prompt"), "Grateful to you.")
+  pick(tab, "boar")
+  expect not tab.has_text(css(".prompt"), "Grateful to you.")
+}
+
+test "each button makes the move that it names" {
+  riding = "{start}-ride.elk"
+  carrying = "{riding}-spring.elk-rescue.mouse"
+  (so_far, label, move) = each(
+    (start, "Ride the Elk", "ride.elk"),
+    (start, "Carry the Hare", "carry.hare"),
+    (start, "Push the Hare ahead", "push.hare"),
+    (start, "Rescue the Bear", "rescue.bear"),
+    (start, "Leave the Bear stuck", "abandon.bear"),
+    (riding, "Thank the Elk and get off", "thank.elk"),
+    (riding, "Spring off the Elk", "spring.elk"),
+    (carrying, "Tip the Duck off", "ditch.duck"),
+  )
+
+  tab = open_tab(so_far)
+  pick(tab, move.cut('.').1 else "")
+  tab.click(label)
+  expect tab.address() == "{so_far}-{move}"
 }
 
 test "you may choose to ride an animal that betrayed you" {

@@ -67,6 +67,11 @@ test "years twelve apart are two of a kind" {
   tab = read_for("1991", "2003")
   expect tab.texts(css(".sign")) == ["Year of the Duck", "Year of the Duck"]
   expect tab.is_visible("Two of a Kind") and tab.texts(css(".grounds b")) == ["VII.1"]
+  expect tab.texts(css(".grounds p"))
+    == ["Both years belong to the Duck, so these two swam the very same race."]
+
+  // The Duck rode the Hedgehog and the Otter, and went on to rescue each of them.
+  expect tab.texts(css(".trait h3, .trait b")) == ["Both are loyal", "I.6", "II.8", "III.10", "V.6"]
 }
 
 test "a year that's mistyped gets a hint, and takes the old verdict away" {
