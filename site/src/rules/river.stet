@@ -249,9 +249,4 @@ proof fn a_rider_follows_its_carrier(river: River, order: [Animal], i: Int) {
   claim if river.carrier_of(order[i]) is some(carrier) {
     i > 0 and river.swimmer_for(order[i - 1]) == carrier
   }
-
-  carrier = river.carrier_of(order[i]) else return
-  prove order.has(carrier)
-  place = order.find(carrier) else return
-  prove place < i
 }
