@@ -17,23 +17,45 @@ It's written in Stet, whose pages are experimental. It needs Node 22.15 or later
 - You can ride, carry or push an animal within five lengths. A cry for help is heard at any distance, and an animal that nobody frees loses four lengths.
 - The Rapids and the Whirlpool catch you unless you're riding. After two betrayals, only your friends will rescue you.
 - A rival won't share a ride with an animal whose last deed to it was a betrayal. You aren't bound by that: you may still choose to ride or carry an animal that betrayed you, as long as it has no grudge against you. The Fox does so in verse VI.4 of `?race=2027-fox-18-abandon.boar-swim-rescue.duck-push.boar-rescue.frog-ride.boar`.
+- An animal goes by the last thing that the other did to it. Its own deeds don't change that, so one that has forgiven a wrong can still avenge it later, unless the other has been kind in between.
 - A rider lands just after its carrier. Any other tie goes to the smaller swimmer.
 - The winner names the year in which the race was started (by UTC), and the runner-up names the next. Years are calendar years, written with four digits.
 - The address holds the whole race, so a reload loses no move and a link shows a friend the same almanac. A link to a reading also holds the two names and years. Your last twelve races are kept in the browser, and the page sends nothing anywhere.
 
 ## The rules that it keeps
 
-These are proved, for the calls that return.
+### Proved
 
-- **Each animal owns exactly one year in any twelve.** Two years have the same animal if they're a multiple of twelve apart, and not otherwise. The years follow the order of landing, in which nobody comes before an animal that got further.
+These hold for every call that returns. Working out a character, a verdict, a pair's reading or the wheel's threads is also proved never to panic.
+
+- **Each animal owns exactly one year in any twelve.** Two years have the same animal if they're a multiple of twelve apart, and not otherwise. The years follow the order of landing, in which nobody comes before an animal that got further, a rider follows its carrier, and other ties don't go to the heavier swimmer.
 - **No animal carries more than it can bear,** at any moment, and nobody rides a rider.
-- **The chronicle is what happened.** The river changes only by its verses, and an animal that's said to have boarded, been thrown off or been freed really was. That each verse is possible is checked on every call, as it's written.
-- **Every trait rests on this race.** Each animal has at least one trait, each trait cites at least one verse, and each of those verses shows that trait in that animal.
-- **Every verdict rests on this race.** Two animals that had to do with each other are judged by all the deeds between them, and none is left out. Two that didn't are judged by how each last stood with a third, or else by how they landed. Two people with the same animal are shown its landing. In each case the race bears out the kind of verdict, and who is given which part.
+- **The chronicle is what happened.** The river changes only by its verses. An animal that's said to have boarded, been thrown off, been caught or been freed really was, and none of that happens to an animal that the verse doesn't name.
+- **Only you move your animal.** Your move is the next verse, and the verses before it stand. In the rest of that stretch, your animal begins no deed and isn't taken aboard.
+- **A move is refused only for a reason:** the race is over, the river doesn't permit it, or you asked to share a ride with a rival whose grudge against you still stands. Any of those is enough.
+- **Rivals remember.** A rival has no urge to begin a ride if either of the two has a grudge against the other, or to rescue an animal that has betrayed twice unless it owes that animal a kindness. One that owes it, and is able, always has some urge to rescue it.
+- **An animal's conduct becomes its character, all of it.** Each animal has at least one trait, no trait is named twice, and a trait has exactly the verses that show it. Every deed that the animal did, or had done to it, is under one of its traits. It's loyal or faithless only if the other's last deed to it was a kindness, and forgiving or vengeful only if that was a wrong.
+- **A trait is quoted with all of its verses,** in order. For those four traits, the deed that each verse answered is quoted too. Nothing else is.
+- **Every verdict rests on this race.** Two animals that had to do with each other are judged by all the deeds between them, and none is left out. Two that didn't are judged by how each last stood with a third, and by how they landed only if there's no animal that both met. Two people with the same animal are shown its landing. In each case the race bears out the kind of verdict, and which animal is given which part.
+- **Each person gets their own animal's part,** and the verdict is the same whichever year is typed first. Any two years from 1000 to 9999 get one.
+- **Moons and threads follow how a pair parted.** Two whose last deed was a betrayal get one or two moons and a bitter thread. Two whose last deed was a kindness get a warm thread and four moons, or five if each helped the other and neither did a wrong. Two that never met get from two to four moons, and no thread.
 
-site/src/rules/evidence.stet says what counts as grounds for each trait and each verdict.
+site/src/rules/evidence.stet says what counts as grounds for each of these. The proofs can't tell whether those grounds are the right ones.
 
-The rest is only tested: which deeds are offered and what they gain, how the rivals behave, which trait is named first, the earlier verse that's quoted beside a repayment or a revenge, that a verdict is the same whichever year is typed first, reading years and links, the saved races, and the words and pictures on the page. The horoscopes themselves are made up, and no test can tell whether they suit their traits.
+### Checked as it runs
+
+That each verse is possible is checked on every call, as it's written. So is the rule that a move was allowed, and that a trait which answers a deed has one to quote. The compiler refuses any use of `Http` in the page.
+
+### Only tested
+
+The proofs stop at the values that the rules give. None says what a sentence means or what a view draws, so these are only tested:
+
+- **The words.** Each kind of verse is compared with its whole sentence, or for a stretch's scenery with a phrase. Each kind of reading is staged and checked for who is given which part. The horoscopes are made up, and no test can tell whether they suit their traits.
+- **The page.** That it shows the traits, verses, moons, threads and faces that the rules gave, that a citation opens its own verse, and that a button makes the move that it names. These are read back from a few fixed races. No test looks at colors.
+- **The year of the race,** which is read from the clock and kept in the link.
+- **The course of a race.** What the river permits apart from weight, what each deed gains, where animals are caught, that there are six stretches, and that the lots which rivals draw follow their urges.
+- **Choices among true things.** Which trait is named first, which third is chosen when several would do, which deeds are offered first, and the exact moons within the ranges above.
+- **Links and saved races,** and refusing a year that's mistyped.
 
 ## The code
 
@@ -45,6 +67,6 @@ The rest is only tested: which deeds are offered and what they gain, how the riv
 | screens/ | The near bank, the crossing and the almanac. |
 | address.stet, sharing.stet, shelf.stet | The race in the address, links for friends, and the saved races. |
 
-A link holds only a seed and the player's moves, so any change to the animals, the river or the rivals' instincts changes what old links show. The page tests pin one whole race, and will fail if that happens.
+A link holds only a seed and the player's moves, so any change to the animals, the river or the rivals' instincts changes what old links show. The page tests pin two whole races, and will fail if that happens.
 
 The page uses Stet's look, tabs, dialog, toasts and icons. It leaves out data_table, since it has no table, and tooltips, since a swimmer's name tag has to move with the swimmer and also shows while its verse is told.
