@@ -20,7 +20,7 @@ It's written in Stet, whose pages are experimental. It needs Node 22.15 or later
 - An animal goes by the last thing that the other did to it. Its own deeds don't change that, so one that has forgiven a wrong can still avenge it later, unless the other has been kind in between.
 - A rider lands just after its carrier. Any other tie goes to the smaller swimmer.
 - The winner names the year in which the race was started (by UTC), and the runner-up names the next. Years are calendar years, written with four digits.
-- The address holds the whole race, so a reload loses no move and a link shows a friend the same almanac. A link to a reading also holds the two names and years. Your last twelve races are kept in the browser, and the page sends nothing anywhere.
+- The address holds the whole race, so a reload loses no move and a link shows a friend the same almanac. A link to a reading also holds the two names and years. Your last twelve races are kept in the browser, and the page sends nothing anywhere: package.stet bars it from making requests.
 
 ## The rules that it keeps
 
@@ -32,7 +32,7 @@ These hold for every call that returns. Working out a character, a verdict, a pa
 - **No animal carries more than it can bear,** at any moment, and nobody rides a rider.
 - **The chronicle is what happened.** The river changes only by its verses. An animal that's said to have boarded, been thrown off, been caught or been freed really was, and none of that happens to an animal that the verse doesn't name.
 - **Only you move your animal.** Your move is the next verse, and the verses before it stand. In the rest of that stretch, your animal begins no deed and isn't taken aboard.
-- **A move is refused only for a reason:** the race is over, the river doesn't permit it, or you asked to share a ride with a rival whose grudge against you still stands. Any of those is enough.
+- **A move is refused in just three cases:** the race is over, the river doesn't permit it, or you ask to share a ride with a rival whose grudge against you still stands.
 - **Rivals remember.** A rival has no urge to begin a ride if either of the two has a grudge against the other, or to rescue an animal that has betrayed twice unless it owes that animal a kindness. One that owes it, and is able, always has some urge to rescue it.
 - **An animal's conduct becomes its character, all of it.** Each animal has at least one trait, no trait is named twice, and a trait has exactly the verses that show it. Every deed that the animal did, or had done to it, is under one of its traits. It's loyal or faithless only if the other's last deed to it was a kindness, and forgiving or vengeful only if that was a wrong.
 - **A trait is quoted with all of its verses,** in order. For those four traits, the deed that each verse answered is quoted too. Nothing else is.
@@ -44,7 +44,7 @@ site/src/rules/evidence.stet says what counts as grounds for each of these. The 
 
 ### Checked as it runs
 
-That each verse is possible is checked on every call, as it's written. So is the rule that a move was allowed, and that a trait which answers a deed has one to quote. The compiler refuses any use of `Http` in the page.
+That each verse is possible is checked on every call, as it's written. So is the rule that a move was allowed, and that a trait which answers a deed has one to quote.
 
 ### Only tested
 
