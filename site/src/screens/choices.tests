@@ -117,3 +117,26 @@ test "after two betrayals, the warning says that word has got round" {
   tab.click("Skip ahead")
   expect tab.has_text(css(".peril"), "only a friend would come")
 }
+
+test "a rider whose carrier is stuck is told what sitting tight will cost" {
+  // With the Duck aboard the Tortoise swims 9, less 4 for the net. The Duck swims 13 by itself.
+  tab = open_tab("/?race=2027-duck-4-ride.tortoise")
+  pick(tab, "tortoise")
+  expect tab.texts(css(".offer")) == [
+    "Thank the Tortoise and get off +8 lengths · makes you gracious",
+    "Rescue the Tortoise +7 lengths · makes you loyal",
+    "Spring off the Tortoise +11 lengths · makes you cunning",
+  ]
+  tab.click("Show everyone")
+  expect tab.texts(css(".prompt b"))
+    == ["The Tortoise is stuck. It will carry you 5 lengths here, or 9 if someone frees it."]
+}
+
+test "a ride through the Rapids is worth the lengths that being caught would cost" {
+  // The Otter swims 13, less 4 for the rocks. The Badger would take it 12 further on.
+  tab = open_tab("{start}-swim-swim")
+  expect tab.texts(css(".kind-ride .offer"))
+    .has("Ride the Badger +3 lengths · makes you resourceful")
+  expect tab.texts(css(".prompt b"))
+    == ["You love this water. You’ll swim 9 lengths here, or 13 if someone frees you."]
+}
