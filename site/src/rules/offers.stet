@@ -1,7 +1,7 @@
 // The hero's moves as they're put to the player, with what each one would bring.
 import ./animals { Animal }
 import ./events { Deed }
-import ./race { Move, Race }
+import ./race { Move, Race, is_perilous }
 import ./traits { Quality }
 
 pub table Kind | title: Str {
@@ -38,9 +38,15 @@ pub fn offers(race: Race, kind: Kind) -> List<Offer> {
   found.sorted_by(offer => (-offer.gain, river.distance(offer.other) + river.pace(offer.other)))
 }
 
-fn forecast(race: Race, move: Move) -> Int {
-  river = race.chronicle.river().after(move.event(race.hero))
-  river.distance(race.hero) + river.pace(race.hero)
+// The lengths that this move takes the hero by the end of the stretch, if nobody interferes. Then
+// whoever is caught has to struggle free, and takes its riders back with it.
+pub fn forecast(race: Race, move: Move) -> Int {
+  (hero, now) = (race.hero, race.chronicle.river())
+  var river = now.after(move.event(hero))
+  if is_perilous(river.stretch) and river.allows(:snag(hero)) { river = river.after(:snag(hero)) }
+  swimmer = river.swimmer_for(hero)
+  if river.is_snagged(swimmer) { river = river.after(:struggle(swimmer)) }
+  river.after(:swim).distance(hero) - now.distance(hero)
 }
 
 // There can be twenty ways to help, so the player sees a few, and finds the rest by picking an

@@ -1,7 +1,7 @@
 // What the player is told while choosing a move.
 import ../rules/animals { Animal }
 import ../rules/instinct
-import ../rules/offers { Kind, Offer }
+import ../rules/offers { Kind, Offer, forecast }
 import ../rules/race { Race, is_perilous }
 import ../rules/river { reach }
 
@@ -28,9 +28,14 @@ pub fn gain(lengths: Int) -> Text {
 // How the hero stands, and what it should know about this water.
 pub fn situation(race: Race) -> Text {
   (hero, river) = (race.hero, race.chronicle.river())
-  pace = river.pace(hero).with_noun("length", "lengths")
+  lengths = forecast(race, :keep_on).with_noun("length", "lengths")
+  if_freed = "or {river.pace(hero)} if someone frees"
   if river.carrier_of(hero) is some(carrier) {
-    return "The {carrier.title} will carry you {pace} here."
+    if river.is_snagged(carrier) {
+      return "The {carrier.title} is stuck. It will carry you {lengths} here, {if_freed} it."
+    }
+
+    return "The {carrier.title} will carry you {lengths} here."
   }
 
   var text = ""
@@ -40,7 +45,11 @@ pub fn situation(race: Race) -> Text {
     text.add("You carry {river.load(hero)} of the {hero.bears} stone you can bear. ")
   }
 
-  text + "You’ll swim {pace} here."
+  if is_perilous(river.stretch) {
+    text + "You’ll swim {lengths} here, {if_freed} you."
+  } else {
+    text + "You’ll swim {lengths} here."
+  }
 }
 
 pub fn warning(race: Race) -> Text? {

@@ -8,9 +8,10 @@ import ../rules/river { River }
 // changes nothing.
 fn interferes(event: Event, river: River, hero: Animal) -> Bool {
   :act(act) = event else return false
-  act.doer != hero
-    and act.deed != :abandon
-    and [act.doer, act.other].any(animal => river.swimmer_for(animal) == river.swimmer_for(hero))
+  swimmer = river.swimmer_for(hero)
+  is_done_by_them = river.swimmer_for(act.doer) == swimmer
+  is_done_to_them = river.swimmer_for(act.other) == swimmer and act.deed != :abandon
+  act.doer != hero and (is_done_by_them or is_done_to_them)
 }
 
 // How far the hero really gets by this move, or none if a rival interferes.
