@@ -6,7 +6,9 @@ import ./rules/race { Race }
 import ./screens/book { Book }
 import ./screens/crossing { Crossing }
 import ./screens/near_bank { NearBank }
-import ./sharing
+import ./sharing { BrowserCopier, Copier }
+
+with Copier = BrowserCopier {}
 
 const config = site.Config { base: "./" }
 

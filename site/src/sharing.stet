@@ -5,6 +5,19 @@ import widgets/toasts
 import ./address
 import ./rules/person { Person }
 
+// The clipboard is behind a port of our own, since a test can't make the browser's refuse.
+pub port Copier {
+  copy_text(text: Str) within forever -> copied | refused
+}
+
+pub data BrowserCopier {}
+
+pub BrowserCopier is Copier {
+  fn copy_text(self, text: Str) -> Copier.copy_text {
+    if await Clipboard.write(text) { :copied } else { :refused }
+  }
+}
+
 // The two people in a link to a reading. They're blank for any other link.
 pub fn linked_people() -> (Person, Person) {
   (
@@ -30,7 +43,7 @@ action copy_link(query: Href) {
   restart if running
 
   link = "{window.location.origin}{window.location.pathname}{query}"
-  if await Clipboard.write(link) {
+  if await Copier.copy_text(link) is :copied {
     toasts.show("Link copied. Whoever opens it will see this same race.", kind: :success)
   } else {
     toasts.show("The browser wouldn’t copy it. Here it is: {link}", kind: :error, duration: 0s)

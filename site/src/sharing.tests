@@ -1,4 +1,4 @@
-import test_tabs { BrowserTab, css, open_tab, role }
+import test_tabs { BrowserTab, css, open_tab, role, wait }
 import ./screens/known_race
 
 with test_tabs
@@ -40,4 +40,23 @@ test "a link that's damaged, or would overload a back, says so and offers a new 
   expect tab.count(css(".stage")) == 1
   tab.click("The Race That Named Years")
   expect tab.count(css(".line-up")) == 1 and tab.count(css(".bad-link")) == 0
+}
+
+type RefusingCopier {}
+
+RefusingCopier is Copier {
+  fn copy_text(self, _text: Str) -> Copier.copy_text { :refused }
+}
+
+test "a link that the browser won't copy can be read, and then put away"
+    with Copier = RefusingCopier {} {
+  reading = "{known_race.finished}&year1=1997&name1=Ana&year2=1987&name2=Bo"
+  tab = open_tab(reading)
+  tab.resize(360, 740)
+  tab.click("Copy a link to this reading")
+  expect tab.has_text(css(".toast"), reading)
+  expect not tab.overflows_horizontally(css(".toast"))
+  tab.click("Dismiss")
+  wait(1s)
+  expect tab.count(css(".toast")) == 0
 }
