@@ -60,3 +60,20 @@ test "a link that the browser won't copy can be read, and then put away"
   wait(1s)
   expect tab.count(css(".toast")) == 0
 }
+
+test "no name is too wide for anything that shows it, on any screen"
+    with Copier = RefusingCopier {} {
+  set_time_limit(120s)
+  tab = open_tab("{known_race.finished}&year1=1997&year2=1987")
+  tab.resize(each(360, 1280), 740)
+
+  // The field takes thirty letters, and a link spells most of them with several characters.
+  for letter in ["W", "Ж", "龍", "&"] {
+    tab.type("First person’s name", letter.repeat(30))
+    tab.type("Second person’s name", letter.repeat(30))
+    tab.click("Copy a link to this reading")
+    for part in ["html", ".paper", ".toast"] { expect not tab.overflows_horizontally(css(part)) }
+    tab.click("Dismiss")
+    wait(1s)
+  }
+}
