@@ -61,7 +61,7 @@ test "a link that the browser won't copy can be read, and then put away"
   expect tab.count(css(".toast")) == 0
 }
 
-test "no name is too wide for anything that shows it, on any screen"
+test "no name is too long for anything that shows it, on any screen"
     with Copier = RefusingCopier {} {
   set_time_limit(120s)
   tab = open_tab("{known_race.finished}&year1=1997&year2=1987")
@@ -72,7 +72,13 @@ test "no name is too wide for anything that shows it, on any screen"
     tab.type("First person’s name", letter.repeat(30))
     tab.type("Second person’s name", letter.repeat(30))
     tab.click("Copy a link to this reading")
-    for part in ["html", ".paper", ".toast"] { expect not tab.overflows_horizontally(css(part)) }
+    for part in ["html", ".paper", ".toast", ".toast > span"] {
+      expect not tab.overflows_horizontally(css(part))
+    }
+
+    wait(1s)
+    notice = tab.bounding_box(css(".toast"))
+    expect notice.y >= 0.0 and notice.y + notice.height <= 740.0
     tab.click("Dismiss")
     wait(1s)
   }
