@@ -129,3 +129,9 @@ test "a reading of strangers has the one who landed first in the lead" {
     "Foxy will always be waiting for Harry",
   ])
 }
+
+test "strangers who finish level are parted only by their places" {
+  // The Fox, the Badger, the Tortoise and the Boar all swim 10, and land in that order.
+  expect history(verdicts.verdict(almanac_of([:swim]), :boar, :fox))
+    == "Nothing passed between the Fox and the Boar, and the Fox landed more than two places ahead."
+}
