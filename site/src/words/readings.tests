@@ -1,6 +1,8 @@
+import ../rules/almanac { Almanac }
+import ../rules/animals { Animal }
 import ../rules/events { Event }
 import ../rules/person { Person, pair_of }
-import ../rules/staging { almanac_of, finds }
+import ../rules/staging { almanac_of, finds, random_race }
 
 // Each line is checked by eye against what evidence.stet demands of the bond.
 test "each history gives each animal its own part" {
@@ -134,4 +136,24 @@ test "strangers who finish level are parted only by their places" {
   // The Fox, the Badger, the Tortoise and the Boar all swim 10, and land in that order.
   expect history(verdicts.verdict(almanac_of([:swim]), :boar, :fox))
     == "Nothing passed between the Fox and the Boar, and the Fox landed more than two places ahead."
+}
+
+test "a reading by landings gives the gap in places, and the finish bears it out" (
+  hero: Animal,
+  seed: u32,
+) {
+  almanac = Almanac(random_race(hero, seed).chronicle, 2027)
+  for rank, early in almanac.cycle.order {
+    for between, late in almanac.cycle.order[rank + 1..] {
+      words = history(verdicts.verdict(almanac, early, late))
+      if not words.contains("landed") { continue }
+      expect words.contains(
+        if between < 2 {
+          "the {late.title} landed within two places of the {early.title}."
+        } else {
+          "the {early.title} landed more than two places ahead."
+        }
+      )
+    }
+  }
 }
