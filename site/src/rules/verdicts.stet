@@ -32,7 +32,7 @@ pub table Bond   | harmony: u8 {
   mutual_friend  | 4
   // They share nothing, but the second landed within two places of the first.
   neck_and_neck  | 3
-  // They share nothing, and the second landed long after the first.
+  // They share nothing, and the second landed more than two places after the first.
   distant        | 3
   // They are the same animal.
   mirror         | 3

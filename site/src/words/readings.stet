@@ -42,7 +42,7 @@ pub fn history(verdict: Verdict) -> Text {
       "{strangers}, but the {second} was friendly with the {third}, who betrayed the {first}."
     :mutual_friend => "{strangers}, but both made a friend of the {third}."
     :neck_and_neck => "{strangers}, but the {second} landed within two places of the {first}."
-    :distant => "{strangers}, and the {first} landed well ahead."
+    :distant => "{strangers}, and the {first} landed more than two places ahead."
     :mirror => "Both years belong to the {first}, so these two swam the very same race."
   }
 }

@@ -18,7 +18,7 @@ test "each history gives each animal its own part" {
     (Bond.at_odds, "the Fox betrayed the Hare’s friend, the Bear"),
     (Bond.divided, "the Hare was friendly with the Bear, who betrayed the Fox"),
     (Bond.mutual_friend, "a friend of the Bear"),
-    (Bond.distant, "the Fox landed well ahead"),
+    (Bond.distant, "the Fox landed more than two places ahead"),
   )
 
   expect history(Verdict { bond, first: :fox, second: :hare, third: :bear, verses: [] })
@@ -127,7 +127,7 @@ test "a reading of strangers has the one who landed first in the lead" {
   ])
   expect says(reading_after([:snag(:hare), :struggle(:hare), :swim]), [
     "A Clean Slate",
-    "the Fox landed well ahead",
+    "the Fox landed more than two places ahead",
     "Foxy will always be waiting for Harry",
   ])
 }
