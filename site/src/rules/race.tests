@@ -54,6 +54,24 @@ test "whoever is asked to share a ride, and any rival who asks, bears the other 
   }
 }
 
+test "in a whole race, only a friend rescues an animal that has betrayed twice" (
+  hero: Animal,
+  seed: u32,
+) {
+  var so_far = Chronicle(), betrayals = [0; 12]
+  for verse in random_race(hero, seed).chronicle.verses {
+    if verse is :act(it) {
+      if it.deed == :rescue and it.doer != hero and betrayals[Int(it.other)] >= 2 {
+        expect so_far.feeling(it.doer, it.other) == :grateful
+      }
+
+      if it.deed.is_betrayal { betrayals[Int(it.doer)] += 1 }
+    }
+
+    so_far.write(verse)
+  }
+}
+
 test "no move is allowed once the race is over" { expect random_race(:otter, 1).moves().is_empty() }
 
 test "the hero is never taken aboard without choosing to be" (hero: Animal, seed: u32) {
