@@ -11,16 +11,32 @@ Choose one of twelve animals. In each of six stretches of water, choose whom to 
 
 It's written in Stet, whose pages are experimental. It needs Node 22.15 or later to build, and has only been tried in Chromium.
 
+## Questions for the owner
+
+SPEC.md doesn't settle these. Each says what the page does today. Changing one of the first four would change what old links show.
+
+1. **Should a rival ask before it rides you?** It climbs on unasked, and that counts as your kindness in every verdict. In verse I.8 of `?race=2027-frog-1-abandon.bear`, "the Frog made room" although the player only chose to pass the Bear by.
+2. **Should a wrong be over once it's been forgiven or avenged?** It stands until the other is kind. So a rival can avenge one wrong twice, and the Hare is both forgiving and vengeful for the same wrong in `?race=2027-hare-795-abandon.frog-abandon.otter-abandon.fox-push.boar-carry.hedgehog-ditch.hedgehog`.
+3. **Should riding an animal that betrayed you count as its making up?** It does, and the pair gets four moons. The Fox does so in verse VI.4 of `?race=2027-fox-18-abandon.boar-swim-rescue.duck-push.boar-rescue.frog-ride.boar`.
+4. **Should an animal that you've just helped be able to rescue you?** It can't until the next stretch, so a kindness in the Rapids is never repaid in the Rapids.
+5. **Should the page say that a rescue takes a rider off its carrier?** Neither the button nor the verse does, though the lengths on the button allow for it.
+6. **Should typed names and years outlast a reload?** They're lost, and a page that was opened from a link goes back to that link's people. Keeping them in the address would also put them in the browser's history.
+7. **Should a link hide its names from the site's host?** They're in the query, which the host sees when the link is opened. After a `#`, it wouldn't.
+8. **Should finished races be kept before unfinished ones?** Twelve races that were left after one move push every almanac off the list, with no warning.
+
 ## How it plays
 
 - An animal swims three lengths more in the water that it loves, and three fewer in the water that it dreads. A rider goes at its carrier's pace, and every two stone aboard, or part of two, cost a length.
 - You can ride, carry or push an animal within five lengths. A cry for help is heard at any distance, and an animal that nobody frees loses four lengths.
 - The Rapids and the Whirlpool catch you unless you're riding. After two betrayals, only your friends will rescue you.
-- A rival won't share a ride with an animal whose last deed to it was a betrayal. You aren't bound by that: you may still choose to ride or carry an animal that betrayed you, as long as it has no grudge against you. The Fox does so in verse VI.4 of `?race=2027-fox-18-abandon.boar-swim-rescue.duck-push.boar-rescue.frog-ride.boar`.
+- A rider gets off to make a rescue. If its carrier is caught and nobody frees it, both lose the four lengths.
+- The lengths on a button are what that move gains over keeping on, if no rival interferes. So they take it that nobody will free you or your carrier.
+- A rival that has had a part in a deed, on either side, begins no other in that stretch.
+- A rival won't share a ride with an animal whose last deed to it was a betrayal. You aren't bound by that: you may still choose to ride or carry an animal that betrayed you, as long as it has no grudge against you.
 - An animal goes by the last thing that the other did to it. Its own deeds don't change that, so one that has forgiven a wrong can still avenge it later, unless the other has been kind in between.
 - A rider lands just after its carrier. Any other tie goes to the smaller swimmer.
 - The winner names the year in which the race was started (by UTC), and the runner-up names the next. Years are calendar years, written with four digits.
-- The address holds the whole race, so a reload loses no move and a link shows a friend the same almanac. A link to a reading also holds the two names and years. Your last twelve races are kept in the browser, and the page sends nothing anywhere: package.stet bars it from making requests.
+- The address holds the whole race, so a reload loses no move and a link shows a friend the same almanac. A link to a reading also holds the two names and years. Your last twelve races are kept in the browser, and package.stet bars the page from making requests.
 
 ## The rules that it keeps
 
@@ -31,9 +47,9 @@ These hold for every call that returns. Working out a character, a verdict, a pa
 - **Each animal owns exactly one year in any twelve.** Two years have the same animal if they're a multiple of twelve apart, and not otherwise. The years follow the order of landing, in which nobody comes before an animal that got further, a rider follows its carrier, and other ties don't go to the heavier swimmer.
 - **No animal carries more than it can bear,** at any moment, and nobody rides a rider.
 - **The chronicle is what happened.** The river changes only by its verses. An animal that's said to have boarded, been thrown off, been caught or been freed really was, and none of that happens to an animal that the verse doesn't name.
-- **Only you move your animal.** Your move is the next verse, and the verses before it stand. In the rest of that stretch, your animal begins no deed and isn't taken aboard.
+- **Only you choose your animal's deeds.** Your move is the next verse, and the verses before it stand. In the rest of that stretch, your animal begins no deed and isn't taken aboard. Rivals can still do things to it, such as climbing on its back.
 - **A move is refused in just three cases:** the race is over, the river doesn't permit it, or you ask to share a ride with a rival whose grudge against you still stands.
-- **Rivals remember.** A rival has no urge to begin a ride if either of the two has a grudge against the other, or to rescue an animal that has betrayed twice unless it owes that animal a kindness. One that owes it, and is able, always has some urge to rescue it.
+- **Rivals remember.** A rival has no urge to begin a ride if either of the two has a grudge against the other, or to rescue an animal that has betrayed twice unless it owes that animal a kindness. One that owes it has some urge to rescue it whenever the river permits, but may not get a turn.
 - **An animal's conduct becomes its character, all of it.** Each animal has at least one trait, no trait is named twice, and a trait has exactly the verses that show it. Every deed that the animal did, or had done to it, is under one of its traits. It's loyal or faithless only if the other's last deed to it was a kindness, and forgiving or vengeful only if that was a wrong.
 - **A trait is quoted with all of its verses,** in order. For those four traits, the deed that each verse answered is quoted too. Nothing else is.
 - **Every verdict rests on this race.** Two animals that had to do with each other are judged by all the deeds between them, and none is left out. Two that didn't are judged by how each last stood with a third, and by how they landed only if there's no animal that both met. Two people with the same animal are shown its landing. In each case the race bears out the kind of verdict, and which animal is given which part.
@@ -52,10 +68,11 @@ The proofs stop at the values that the rules give. None says what a sentence mea
 
 - **The words.** Each kind of verse is compared with its whole sentence, or for a stretch's scenery with a phrase. Each kind of reading is staged and checked for who is given which part. The horoscopes are made up, and no test can tell whether they suit their traits.
 - **The page.** That it shows the traits, verses, moons, threads and faces that the rules gave, that a citation opens its own verse, and that a button makes the move that it names. These are read back from a few fixed races. No test looks at colors.
+- **The lengths that you're promised.** In drawn races, every move that's offered is played, and has to bring what the page said unless a rival interferes.
 - **The year of the race,** which is read from the clock and kept in the link.
-- **The course of a race.** What the river permits apart from weight, what each deed gains, where animals are caught, that there are six stretches, and that the lots which rivals draw follow their urges.
+- **The course of a race.** What the river permits apart from weight, what each deed gains, where animals are caught, that there are six stretches, which rivals get a turn, and that the lots which rivals draw follow their urges.
 - **Choices among true things.** Which trait is named first, which third is chosen when several would do, which deeds are offered first, and the exact moons within the ranges above.
-- **Links and saved races,** and refusing a year that's mistyped.
+- **Links and saved races,** showing a link that the browser won't copy, and refusing a year that's mistyped.
 
 ## The code
 
