@@ -11,32 +11,30 @@ Choose one of twelve animals. In each of six stretches of water, choose whom to 
 
 It's written in Stet, whose pages are experimental. It needs Node 22.15 or later to build, and has only been tried in Chromium.
 
-## Questions for the owner
-
-SPEC.md doesn't settle these. Each says what the page does today. Changing one of the first four would change what old links show.
-
-1. **Should a rival ask before it rides you?** It climbs on unasked, and that counts as your kindness in every verdict. In verse I.8 of `?race=2027-frog-1-abandon.bear`, "the Frog made room" although the player only chose to pass the Bear by.
-2. **Should a wrong be over once it's been forgiven or avenged?** It stands until the other is kind. So a rival can avenge one wrong twice, and the Hare is both forgiving and vengeful for the same wrong in `?race=2027-hare-795-abandon.frog-abandon.otter-abandon.fox-push.boar-carry.hedgehog-ditch.hedgehog`.
-3. **Should riding an animal that betrayed you count as its making up?** It does, and the pair gets four moons. The Fox does so in verse VI.4 of `?race=2027-fox-18-abandon.boar-swim-rescue.duck-push.boar-rescue.frog-ride.boar`.
-4. **Should an animal that you've just helped be able to rescue you?** It can't until the next stretch, so a kindness in the Rapids is never repaid in the Rapids.
-5. **Should the page say that a rescue takes a rider off its carrier?** Neither the button nor the verse does, though the lengths on the button allow for it.
-6. **Should typed names and years outlast a reload?** They're lost, and a page that was opened from a link goes back to that link's people. Keeping them in the address would also put them in the browser's history.
-7. **Should a link hide its names from the site's host?** They're in the query, which the host sees when the link is opened. After a `#`, it wouldn't.
-8. **Should finished races be kept before unfinished ones?** Twelve races that were left after one move push every almanac off the list, with no warning.
-
 ## How it plays
 
 - An animal swims three lengths more in the water that it loves, and three fewer in the water that it dreads. A rider goes at its carrier's pace, and every two stone aboard, or part of two, cost a length.
 - You can ride, carry or push an animal within five lengths. A cry for help is heard at any distance, and an animal that nobody frees loses four lengths.
 - The Rapids and the Whirlpool catch you unless you're riding. After two betrayals, only your friends will rescue you.
-- A rider gets off to make a rescue. If its carrier is caught and nobody frees it, both lose the four lengths.
+- A rider gets off to make a rescue or to change mounts. The verse says so and names the animal that it left, and your buttons say so first. Getting off like that is no deed between the two.
+- If a carrier is caught and nobody frees it, its riders lose the four lengths too.
+- A rival may ride you unasked, and that counts as your kindness. No verse says that you agreed to a rider that you didn't choose to carry.
+- Bearing an animal makes up for betraying it, whichever of the two began the ride.
 - The lengths on a button are what that move gains over keeping on, if no rival interferes. So they take it that nobody will free you or your carrier.
-- A rival that has had a part in a deed, on either side, begins no other in that stretch.
+- A rival that has had a part in a deed, on either side, begins no other in that stretch. So an animal that you've just helped can't rescue you until the next.
 - A rival won't share a ride with an animal whose last deed to it was a betrayal. You aren't bound by that: you may still choose to ride or carry an animal that betrayed you, as long as it has no grudge against you.
-- An animal goes by the last thing that the other did to it. Its own deeds don't change that, so one that has forgiven a wrong can still avenge it later, unless the other has been kind in between.
+- An animal goes by the last thing that the other did to it. Its own deeds don't change that, so a wrong stands until the other is kind, even once it's been forgiven or avenged.
 - A rider lands just after its carrier. Any other tie goes to the smaller swimmer.
 - The winner names the year in which the race was started (by UTC), and the runner-up names the next. Years are calendar years, written with four digits.
-- The address holds the whole race, so a reload loses no move and a link shows a friend the same almanac. A link to a reading also holds the two names and years. Your last twelve races are kept in the browser, and package.stet bars the page from making requests.
+- While you're choosing a move, on a phone or anything wider, every animal's eyes are in sight, and each place number, "You" and "Help!" is whole and beside its own animal.
+
+## Links and saved races
+
+- The address holds the whole race, so a reload loses no move and a link shows a friend the same almanac. An old link always gives the same events, verse numbers, years, traits and verdicts, though the wording may change.
+- A link to a reading holds both names and both years after a `#`, which a browser doesn't send to the site's host. No link that the page makes has a name or a birth year before its `#`, and package.stet bars the page from making requests.
+- Older links have the people in the query, and still open. If a link has both, the people after the `#` win, and nothing is filled in from the query.
+- A link to a reading opens with its moons, title and forecast in sight, even in a tab that already shows that race. What's typed in "Read for two" doesn't outlast a reload.
+- The browser keeps your newest twelve finished races and, apart from those, your newest twelve unfinished ones, in one list, newest first. A race is finished from its last move, and an unfinished race never pushes a finished one off the list.
 
 ## The rules that it keeps
 
