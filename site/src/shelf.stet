@@ -1,9 +1,8 @@
 // The races that were run in this browser, newest first, kept as their codes.
 import json { Json }
 import storage
+import ./rules/keeping { Entry, kept }
 import ./rules/tale { Tale }
-
-const room = 12
 
 data Shelf { codes: List<Text> = [] }
 Shelf is Json
@@ -19,6 +18,10 @@ pub fn keep(tale: Tale, in_place_of: Tale) {
   @saved.change(shelf => {
     shelf.codes.retain(it => it != code and it != old_code)
     shelf.codes.insert(0, code)
-    shelf.codes.truncate(room)
+    shelf.codes = kept(shelf.codes.filter_map(it => entry_for(it))).map(entry => entry.code)
   })
+}
+
+fn entry_for(code: Str) -> Entry? {
+  Entry { code, is_finished: (try Tale.parse(code)).is_finished() }
 }

@@ -2,6 +2,7 @@
 import ./animals { Animal }
 import ./events { Deed }
 import ./race { Move, Race }
+import ./stretches { Stretch }
 
 pub type Year = Int where 1000 <= it <= 9999
 
@@ -43,6 +44,9 @@ fn parse_move(code: Str) -> Move? {
   (deed, other) = code.cut('.')
   :act(try Deed.from_name(deed), try Animal.from_name(try other))
 }
+
+// There's one move to a stretch, so this needn't run the race.
+pub fn Tale.is_finished(self) -> Bool { @moves.size == Stretch.all.size }
 
 // This is none if a move couldn't have been made, as in a link that was edited by hand.
 pub fn Tale.race(self) -> Race? {

@@ -22,6 +22,19 @@ test "a link can't overload a back, or go on past the far bank" {
   expect not can_be_run("2027-bear-1-ride.mouse")
 }
 
+test "a tale is finished just when its race is over" (hero: Animal, seed: u32, picks: [u8; 6]) {
+  var tale = Tale { year: 2027, hero, seed }, race = Race(hero, seed)
+  for pick in picks {
+    expect not tale.is_finished() and not race.is_over
+    moves = race.moves()
+    move = moves[Int(pick) % moves.size]
+    tale.moves.push(move)
+    race.play(move)
+  }
+
+  expect tale.is_finished() and race.is_over
+}
+
 expect parse_year(" 1994 ") == 1994
 expect parse_year("94") is none
 expect parse_year("-1994") is none
