@@ -1,6 +1,6 @@
 // The hero's moves as they're put to the player, with what each one would bring.
 import ./animals { Animal }
-import ./events { Deed }
+import ./events { Act, Deed }
 import ./race { Move, Race, is_perilous }
 import ./traits { Quality }
 
@@ -11,7 +11,8 @@ pub table Kind | title: Str {
 }
 
 // `gain` is in lengths by the end of the stretch, compared with keeping on, if nobody interferes.
-pub data Offer { deed: Deed, other: Animal, gain: Int, quality: Quality }
+// `gets_off` says that the hero has to leave its carrier's back first.
+pub data Offer { deed: Deed, other: Animal, gain: Int, quality: Quality, gets_off: Bool }
 
 pub fn Offer.move(self) -> Move { :act(@deed, @other) }
 
@@ -23,6 +24,7 @@ table kind_of(deed: Deed) -> Kind {
 
 // Every offer of one kind, with the best for the hero first.
 pub fn offers(race: Race, kind: Kind) -> List<Offer> {
+  river = race.chronicle.river()
   var found = List<Offer>()
   for move in race.moves() {
     :act(deed, other) = move else continue
@@ -30,11 +32,11 @@ pub fn offers(race: Race, kind: Kind) -> List<Offer> {
 
     gain = forecast(race, move) - forecast(race, :keep_on)
     quality = traits.quality_of_doer(deed, race.chronicle.feeling(race.hero, other))
-    found.push(Offer { deed, other, gain, quality })
+    gets_off = river.mount_left_for(Act { doer: race.hero, deed, other }) is not none
+    found.push(Offer { deed, other, gain, quality, gets_off })
   }
 
   // Among equals, whoever is furthest behind needs the help most.
-  river = race.chronicle.river()
   found.sorted_by(offer => (-offer.gain, river.distance(offer.other) + river.pace(offer.other)))
 }
 

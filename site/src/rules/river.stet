@@ -103,6 +103,11 @@ pub fn River.allows(self, event: Event) -> Bool {
   }
 }
 
+// The back that a rider has to get off for this act, when getting off isn't itself the deed.
+pub fn River.mount_left_for(self, act: Act) -> Animal? {
+  if act.deed is :rescue | :ride { @carrier_of(act.doer) } else { none }
+}
+
 // The river as it is once this has happened.
 pub fn River.after(self, event: Event) -> River {
   require @allows(event)
@@ -129,6 +134,22 @@ pub fn River.after(self, event: Event) -> River {
       result.carrier_of(animal) == @carrier_of(animal)
         and result.is_snagged(animal) == @is_snagged(animal)
     }
+  }
+
+  // Unless getting off is the deed, `mount_left_for` gives every back that's left, and no other.
+  claim every rider: Animal {
+    if @carrier_of(rider) is some(mount) and result.carrier_of(rider) != mount {
+      event is :act(act)
+        and if act.deed is :thank | :spring | :ditch {
+          act.is_between(rider, mount)
+        } else {
+          act.doer == rider and @mount_left_for(act) == mount
+        }
+    }
+  }
+
+  claim if event is :act(act) and @mount_left_for(act) is some(mount) {
+    @carrier_of(act.doer) == mount and result.carrier_of(act.doer) != mount
   }
 
   var next = self

@@ -124,7 +124,7 @@ test "a rider whose carrier is stuck is told what sitting tight will cost" {
   pick(tab, "tortoise")
   expect tab.texts(css(".offer")) == [
     "Thank the Tortoise and get off +8 lengths · makes you gracious",
-    "Rescue the Tortoise +7 lengths · makes you loyal",
+    "Get off and rescue the Tortoise +7 lengths · makes you loyal",
     "Spring off the Tortoise +11 lengths · makes you cunning",
   ]
   tab.click("Show everyone")
@@ -139,4 +139,35 @@ test "a ride through the Rapids is worth the lengths that being caught would cos
     .has("Ride the Badger +3 lengths · makes you resourceful")
   expect tab.texts(css(".prompt b"))
     == ["You love this water. You’ll swim 9 lengths here, or 13 if someone frees you."]
+}
+
+const duck_on_bear = "/?race=2027-duck-700-ride.fox-spring.fox-ride.bear"
+
+test "a rider's buttons say that it will get off, and so does the verse" {
+  tab = open_tab(duck_on_bear)
+  offered = tab.texts(css(".offer"))
+  expect offered.has("Get off and rescue the Mouse +1 length · makes you brave")
+  expect offered.has("Get off and ride the Elk +7 lengths · makes you resourceful")
+  tab.click("Get off and rescue the Mouse")
+  told = tab.texts(css(".so-far li"))
+  expect told[0] == "IV.4 The Duck got off the Bear and freed the Mouse from the driftwood."
+  expect told.has("II.8 The Hedgehog got off the Elk and freed the Otter from the net.")
+}
+
+test "getting off for a rescue is no deed between the rider and the animal that it left" {
+  tab = open_tab("{duck_on_bear}-rescue.mouse-swim-swim")
+  years = ["Duck", "Bear"].map(name => tab.texts(css(".wheel button[aria-label^={name}]"))[0])
+  tab.click("Read it for two friends")
+  tab.type("First person’s birth year", years[0])
+  tab.type("Second person’s birth year", years[1])
+  expect tab.texts(css(".grounds .verse")) == ["III.4 The Duck climbed onto the Bear’s back."]
+}
+
+test "a change of mounts names both of them" {
+  tab = open_tab("/?race=2027-mouse-708-ride.elk-spring.elk-ride.hare")
+  pick(tab, "otter")
+  tab.click("Get off and ride the Otter")
+  expect tab.address() == "/?race=2027-mouse-708-ride.elk-spring.elk-ride.hare-ride.otter"
+  expect tab.texts(css(".so-far li"))[0]
+    == "IV.4 The Mouse got off, and left the Hare for the Otter’s back."
 }

@@ -8,8 +8,10 @@ import ../rules/river { reach }
 pub fn label(offer: Offer) -> Text {
   other = offer.other.title
   match offer.deed {
+    :ride if offer.gets_off => "Get off and ride the {other}"
     :ride => "Ride the {other}"
     :carry => "Carry the {other}"
+    :rescue if offer.gets_off => "Get off and rescue the {other}"
     :rescue => "Rescue the {other}"
     :push => "Push the {other} ahead"
     :thank => "Thank the {other} and get off"

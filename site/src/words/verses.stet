@@ -49,7 +49,10 @@ pub fn text(chronicle: Chronicle, verse: Int) -> Text {
   match chronicle.verses[verse] {
     :enter(stretch) => arrival(stretch)
     :snag(animal) => "The {animal.title} {mishap(river.stretch)}."
-    :act(act) => act_text(act, hazard(river.stretch), is_retold: verse % 2 == 1)
+    :act(act) => match chronicle.rivers[verse].mount_left_for(act) {
+      some(mount) => dismount_text(act, mount, hazard(river.stretch))
+      none => act_text(act, hazard(river.stretch), is_retold: verse % 2 == 1)
+    }
     :keep_on(animal) => keep_on_text(river, animal)
     :struggle(animal) =>
       "Nobody freed the {animal.title}, who fought clear of {hazard(river.stretch)} alone."
@@ -77,6 +80,18 @@ fn act_text(act: Act, trap: Str, is_retold: Bool) -> Text {
     :abandon => "The {doer} left the {other} in {trap}, and took the good current."
     :ditch => "The {doer} rolled over, and tipped the {other} into the river."
     :spring => "The {doer} sprang off the {other}’s head, and the {other} went under."
+  }
+}
+
+// A change of mounts, or a rescue by a rider.
+fn dismount_text(act: Act, mount: Animal, trap: Str) -> Text {
+  (doer, other) = (act.doer.title, act.other.title)
+  if act.deed == :ride {
+    "The {doer} got off, and left the {mount.title} for the {other}’s back."
+  } else if act.other == mount {
+    "The {doer} got off the {mount.title} and freed it from {trap}."
+  } else {
+    "The {doer} got off the {mount.title} and freed the {other} from {trap}."
   }
 }
 

@@ -62,6 +62,33 @@ test "each betrayal is told the way round that it happened" {
     == twice("The Fox sprang off the Bear’s head, and the Bear went under.")
 }
 
+test "a rider that gets off for a deed is said to, and so is the animal that it left" {
+  aboard = act(:fox, :ride, :bear)
+  expect tellings([aboard, :snag(:hare), act(:fox, :rescue, :hare)])
+    == twice("The Fox got off the Bear and freed the Hare from the net.")
+  expect tellings([aboard, :snag(:bear), act(:fox, :rescue, :bear)])
+    == twice("The Fox got off the Bear and freed it from the net.")
+  expect tellings([aboard, act(:fox, :ride, :elk)])
+    == twice("The Fox got off, and left the Bear for the Elk’s back.")
+}
+
+test "nobody leaves a back untold, or is said to when it didn't" (hero: Animal, seed: u32) {
+  chronicle = random_race(hero, seed).chronicle
+  for verse in 0..chronicle.verses.size {
+    (before, after) = (chronicle.rivers[verse], chronicle.rivers[verse + 1])
+    words = text(chronicle, verse)
+    var has_left = false
+    for rider in Animal.all {
+      mount = before.carrier_of(rider) else continue
+      if after.carrier_of(rider) == mount { continue }
+      has_left = true
+      expect words.contains(rider.title) and words.contains(mount.title)
+    }
+
+    expect has_left == ["got off", "slid off", "sprang off", "tipped"].any(it => words.contains(it))
+  }
+}
+
 test "a verse that isn't a deed tells of the river as that verse left it" {
   expect tellings([:keep_on(:fox)]) == twice("The Fox swam straight on.")
   expect tellings([act(:fox, :ride, :bear), :keep_on(:fox)])
