@@ -5,20 +5,27 @@ import ./river { River }
 
 // `rivers[i]` is the river just before verse i. The river moves only by its verses, and each verse
 // was possible when it was written, so what the chronicle says is what happened.
-pub type Chronicle { pub readonly verses: List<Event>, pub readonly rivers: List<River> }
+pub type Chronicle {
+  // The animal that the player guided, if there was one.
+  pub readonly hero: Animal?,
+  pub readonly verses: List<Event>,
+  pub readonly rivers: List<River>,
+}
   claim @rivers.size == @verses.size + 1 and @rivers[0] == River()
   claim every i, verse in @verses {
     @rivers[i].allows(verse) and @rivers[i + 1] == @rivers[i].after(verse)
   }
 
-pub fn Chronicle.new() -> Chronicle { Chronicle { verses: [], rivers: [River()] } }
+pub fn Chronicle.new(hero: Animal? = none) -> Chronicle {
+  Chronicle { hero, verses: [], rivers: [River()] }
+}
 
 pub fn Chronicle.river(self) -> River { @rivers[@verses.size] }
 
 // allow(slow-guard): The only loop in the `require` is over the twelve animals.
 pub fn Chronicle.write(edit self, event: Event) {
   require @river().allows(event)
-  claim @verses == old @verses + [event]
+  claim @hero == old @hero and @verses == old @verses + [event]
   claim @river() == old @river().after(event)
 
   next = @river().after(event)

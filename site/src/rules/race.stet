@@ -20,13 +20,14 @@ pub type Race {
   natures: List<Nature>,
   luck: random.Rng,
 }
+  claim @chronicle.hero == @hero
 
 pub fn Race.new(hero: Animal, seed: Int) -> Race {
   var luck = random.new(seed)
   var natures = List.filled_by(Animal.all.size, i => Nature.all[i % Nature.all.size])
   luck.shuffle(edit natures)
 
-  var race = Race { hero, chronicle: Chronicle(), natures, luck }
+  var race = Race { hero, chronicle: Chronicle(hero: hero), natures, luck }
   race.enter(:shallows)
   race
 }

@@ -38,3 +38,13 @@ test "the picture shows who is riding, who is in trouble and who leads" {
   expect tab.attribute(css(".swimmer[data-animal=frog]"), "aria-label") == "Frog, in trouble"
   expect tab.texts(css(".swimmer[data-animal=hare] .rank")) == ["1"]
 }
+
+test "a rival that climbs on you isn't said to have had your leave, in the race or its almanac" {
+  frog = "/?race=2027-frog-1-abandon.bear"
+  verse = "I.8 The Hedgehog climbed onto the Frog’s back."
+  tab = open_tab(frog)
+  expect tab.texts(css(".so-far li")).has(verse)
+  tab.visit("{frog}{"-swim".repeat(5)}")
+  tab.click(role(:tab, "The race"))
+  expect tab.texts(css(".paper .verse")).has(verse)
+}

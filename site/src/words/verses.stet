@@ -51,7 +51,7 @@ pub fn text(chronicle: Chronicle, verse: Int) -> Text {
     :snag(animal) => "The {animal.title} {mishap(river.stretch)}."
     :act(act) => match chronicle.rivers[verse].mount_left_for(act) {
       some(mount) => dismount_text(act, mount, hazard(river.stretch))
-      none => act_text(act, hazard(river.stretch), is_retold: verse % 2 == 1)
+      none => act_text(act, chronicle.hero, hazard(river.stretch), is_retold: verse % 2 == 1)
     }
     :keep_on(animal) => keep_on_text(river, animal)
     :struggle(animal) =>
@@ -64,10 +64,12 @@ pub fn text(chronicle: Chronicle, verse: Int) -> Text {
 }
 
 // The commoner deeds have two tellings, so that the chronicle doesn't drone.
-fn act_text(act: Act, trap: Str, is_retold: Bool) -> Text {
+fn act_text(act: Act, hero: Animal?, trap: Str, is_retold: Bool) -> Text {
   (doer, other) = (act.doer.title, act.other.title)
   match act.deed {
-    :ride if is_retold => "The {doer} begged a ride, and the {other} made room."
+    // The player isn't asked, so the hero is never said to have made room.
+    :ride if is_retold and act.other != hero =>
+      "The {doer} begged a ride, and the {other} made room."
     :ride => "The {doer} climbed onto the {other}’s back."
     :carry => "The {doer} took the {other} aboard without being asked."
     :rescue if is_retold => "The {doer} turned aside and hauled the {other} out of {trap}."

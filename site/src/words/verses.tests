@@ -89,6 +89,15 @@ test "nobody leaves a back untold, or is said to when it didn't" (hero: Animal, 
   }
 }
 
+test "the hero is never said to agree to a rider that climbed on" (hero: Animal, seed: u32) {
+  chronicle = Almanac(random_race(hero, seed).chronicle, 2027).chronicle
+  for i, verse in chronicle.verses {
+    if verse is :act(it) and it.deed == :ride and it.other == hero {
+      expect text(chronicle, i) == "The {it.doer.title} climbed onto the {hero.title}’s back."
+    }
+  }
+}
+
 test "a verse that isn't a deed tells of the river as that verse left it" {
   expect tellings([:keep_on(:fox)]) == twice("The Fox swam straight on.")
   expect tellings([act(:fox, :ride, :bear), :keep_on(:fox)])
