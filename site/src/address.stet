@@ -17,6 +17,17 @@ pub live almanac = if @tale is some(tale) and @race is some(race) and race.is_ov
   none
 }
 
+// A link that differs only after its # is opened without loading the page. So is the very same
+// link, which doesn't even change the address. This counts those, along with Back and Forward.
+pub var visits = 0
+
+task count_visits {
+  loop {
+    await Window.wait_for(["popstate"])
+    @visits += 1
+  }
+}
+
 pub fn link_to(tale: Tale) -> Href { "?race={tale.code()}" }
 
 pub fn start(hero: Animal) {

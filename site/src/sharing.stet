@@ -1,6 +1,7 @@
 // Links to send to friends.
 import browser
 import router
+import url
 import widgets/toasts
 import ./address
 import ./rules/person { Person }
@@ -18,12 +19,22 @@ pub BrowserCopier is Copier {
   }
 }
 
+const people_fields = ["year1", "name1", "year2", "name2"]
+
 // The two people in a link to a reading. They're blank for any other link.
 pub fn linked_people() -> (Person, Person) {
   (
-    Person { year: router.query("year1") else "", name: router.query("name1") else "" },
-    Person { year: router.query("year2") else "", name: router.query("name2") else "" },
+    Person { year: linked("year1"), name: linked("name1") },
+    Person { year: linked("year2"), name: linked("name2") },
   )
+}
+
+// Old links have the people in the query, which is only read if there's nobody after the #.
+fn linked(field: Str) -> Text {
+  // router.fragment() is already decoded, so there an & in a name would look like its end.
+  fragment = router.url.cut('#').1 else ""
+  has_people = people_fields.any(it => url.find_param(fragment, it) is not none)
+  (if has_people { url.find_param(fragment, field) } else { router.query(field) }) else ""
 }
 
 // This link leaves out anyone's name and year, even if the address has them.
@@ -32,10 +43,11 @@ pub fn share_almanac() {
   copy_link(address.link_to(tale))
 }
 
+// The people go after the #, which a browser doesn't send to the site's host.
 pub fn share_reading(one: Person, another: Person) {
   tale = address.tale else return
   copy_link(
-    "?race={tale.code()}&year1={one.year}&name1={one.name}&year2={another.year}&name2={another.name}"
+    "?race={tale.code()}#year1={one.year}&name1={one.name}&year2={another.year}&name2={another.name}"
   )
 }
 

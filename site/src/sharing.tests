@@ -3,11 +3,13 @@ import ./screens/known_race
 
 with test_tabs
 
-// Opens what was last copied, in a browser that has never seen the race.
-fn open_copied_link(tab: BrowserTab) -> BrowserTab {
+fn copied_link(tab: BrowserTab) -> Text {
   (_, query) = (tab.copied() else panic("nothing was copied")).cut('?')
-  open_tab("/?{query else ""}", browser: "friend")
+  "/?{query else ""}"
 }
+
+// Opens what was last copied, in a browser that has never seen the race.
+fn open_copied_link(tab: BrowserTab) -> BrowserTab { open_tab(copied_link(tab), browser: "friend") }
 
 test "a friend who opens a link to a reading sees the same reading" {
   tab = open_tab(known_race.finished)
@@ -25,8 +27,90 @@ test "a friend who opens a link to a reading sees the same reading" {
   )
 }
 
+const fox = known_race.fox_finished
+
+const fields = [
+  "First person’s birth year",
+  "First person’s name",
+  "Second person’s birth year",
+  "Second person’s name",
+]
+
+fn people(tab: BrowserTab) -> List<Text> { fields.map(field => tab.value(field)) }
+
+fn read_for(tab: BrowserTab, typed: [Str]) {
+  tab.click(role(:tab, "Read for two"))
+  for i, field in fields { tab.type(field, typed[i]) }
+}
+
+const ana_and_bo = ["1990", "Ana", "1989", "Bo & Jo #2 = 100%"]
+
+fn link_for_ana_and_bo() -> Text {
+  tab = open_tab(fox, browser: "sender")
+  read_for(tab, ana_and_bo)
+  tab.click("Copy a link to this reading")
+  copied_link(tab)
+}
+
+fn expect_ana_and_bo(tab: BrowserTab) {
+  expect people(tab) == ["1990", "Ana", "1989", "Bo & Jo #2 = 100%"]
+  expect tab.is_visible("Broken and Mended") and tab.count(css(".moons .full")) == 4
+}
+
+test "a link to a reading has only the race before its #" {
+  link = link_for_ana_and_bo()
+  expect link.cut('#').0 == fox
+  expect_ana_and_bo(open_tab(link))
+}
+
+test "any name comes back exactly, and is never before the #" {
+  tab = open_tab("{fox}&year1=1997&name1=Cy&year2=1987&name2=Di")
+  for name in [
+    "", " a  b ", "a+b", "%26%2525", "&name2=Eve", "#?/;\\", ":~:text=a", "<\"'`>", "Zoë 龍🐉",
+    "..",
+  ] {
+    read_for(tab, ["1990", name, "1989", name])
+    tab.click("Copy a link to this reading")
+    expect copied_link(tab).cut('#').0 == fox
+    friend = open_copied_link(tab)
+    expect people(friend) == ["1990", name, "1989", name]
+    friend.close()
+  }
+}
+
+test "a link shows its own people in a tab that already shows the race" {
+  link = link_for_ana_and_bo()
+  tab = open_tab(each(fox, "{fox}#year1=1997&name1=Cy&year2=1987&name2=Di", link))
+  read_for(tab, ["2001", "Ed", "2002", "Flo"])
+  if each(false, true) { tab.click(css(".grounds li:first-child button")) }
+  tab.visit(link)
+  expect_ana_and_bo(tab)
+  expect tab.count(css(".replay")) == 0
+}
+
+test "a link shows its reading in a tab where the race has only just ended" {
+  tab = open_tab(known_race.fox_last_stretch)
+  tab.click(css(".swimmer[data-animal=boar]"))
+  tab.click("Ride the Boar")
+  tab.visit(link_for_ana_and_bo())
+  expect_ana_and_bo(tab)
+}
+
+test "an old link still opens, unless there are people after its #" {
+  old_link = "{fox}&year1=1990&name1=Ana&year2=1993&name2=Bo"
+  tab = open_tab(old_link + each("", "#", "#elsewhere"))
+  expect people(tab) == ["1990", "Ana", "1993", "Bo"]
+  expect tab.is_visible("A Clean Slate") and tab.count(css(".moons .full")) == 3
+
+  // Neither of these two takes a name from the query.
+  tab.visit("{old_link}#year1=1997&name1=&year2=1987")
+  expect people(tab) == ["1997", "", "1987", ""]
+  tab.back()
+  expect people(tab) == ["1990", "Ana", "1993", "Bo"]
+}
+
 test "a link to the almanac gives away nobody's name or year" {
-  tab = open_tab("{known_race.finished}&year1=1997&name1=Ana&year2=1987")
+  tab = open_tab("{known_race.finished}{each("&", "#")}year1=1997&name1=Ana&year2=1987")
   expect tab.value("First person’s name") == "Ana"
   tab.click("Copy link")
   expect (tab.copied() else "").ends_with(known_race.finished)
@@ -50,7 +134,7 @@ RefusingCopier is Copier {
 
 test "a link that the browser won't copy can be read, and then put away"
     with Copier = RefusingCopier {} {
-  reading = "{known_race.finished}&year1=1997&name1=Ana&year2=1987&name2=Bo"
+  reading = "{known_race.finished}#year1=1997&name1=Ana&year2=1987&name2=Bo"
   tab = open_tab(reading)
   tab.resize(360, 740)
   tab.click("Copy a link to this reading")
