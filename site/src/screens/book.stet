@@ -31,6 +31,13 @@ pub view Book(almanac: Almanac, hero: Animal) {
     :race => []
   }
 
+  // A link to a reading opens at its verdict, which on a phone is below the wheel and the form.
+  task show_linked_verdict {
+    if @pair is none { return }
+    await next_draw()
+    Window.scroll_into_view("verdict")
+  }
+
   fn turn_to_year(animal: Animal) {
     @shown = animal
     @chapter = :years

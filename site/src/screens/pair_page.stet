@@ -85,7 +85,7 @@ view PersonFields(almanac: Almanac, edit person: Person, which: Str, id: HtmlNam
 }
 
 view Reading(almanac: Almanac, verdict: Verdict, first: Str, second: Str, on.cite: Int) {
-  <section class="verdict">
+  <section id="verdict" class="verdict">
     <Moons count={verdict.bond.harmony}/>
     <h2>{readings.title(verdict.bond)}</h2>
     <p class="forecast">{readings.forecast(verdict.bond, first, second)}</p>

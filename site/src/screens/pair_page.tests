@@ -1,4 +1,4 @@
-import test_tabs { BrowserTab, css, open_tab, role }
+import test_tabs { BrowserTab, css, open_blank_tab, open_tab, role }
 import ./known_race
 
 with test_tabs
@@ -88,4 +88,36 @@ test "what was typed is still there after a look at another year" {
   expect tab.is_visible("The Year of the Frog")
   tab.click(role(:tab, "Read for two"))
   expect tab.is_visible("A Proper Feud")
+}
+
+fn expect_verdict_in_sight(tab: BrowserTab, height: Int) {
+  for part in [".moons", ".verdict h2", ".forecast"] {
+    box = tab.bounding_box(css(part))
+    expect box.y >= 0.0 and box.y + box.height <= F64(height)
+  }
+}
+
+test "a link to a reading opens with its moons, title and forecast in sight" {
+  set_time_limit(120s)
+  (width, height) = each((390, 800), (800, 390), (1200, 900))
+  tab = open_blank_tab()
+  tab.resize(width, height)
+  long_name = "W".repeat(30)
+  for people in [
+    "&year1=1990&name1=Ana&year2=1993&name2=Bo",
+    "#year1=1990&name1=Ana&year2=1989&name2=Bo%20%26%20Jo%20%232%20%3D%20100%25",
+    "#year1=1990&name1={long_name}&year2=1989&name2={long_name}",
+  ] {
+    // The last is opened in a tab that already shows the race, and has been scrolled to its end.
+    tab.visit("{known_race.fox_finished}{people}")
+    expect_verdict_in_sight(tab, height)
+    tab.focus("Copy a link to this reading")
+  }
+}
+
+test "a link with no reading in it opens at the top" {
+  tab = open_blank_tab()
+  tab.resize(390, 800)
+  tab.visit(known_race.fox_finished + each("", "#year1=1990"))
+  expect tab.bounding_box(css(".masthead")).y == 0.0
 }
