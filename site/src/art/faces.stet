@@ -58,7 +58,7 @@ view BothSides(children: view()) {
 
 view Eyes(apart: Int, y: Int) {
   for x in [-apart, apart] {
-    <circle cx={x} cy={y} r="4.2" fill={ink}/>
+    <circle class="eye" cx={x} cy={y} r="4.2" fill={ink}/>
     <circle cx={x + 1} cy={y - 1} r="1.4" fill="white"/>
   }
 }

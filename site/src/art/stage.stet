@@ -47,7 +47,7 @@ pub view Stage(
         style.--mount={@river.swimmer_for(animal).weight}
         on.click={on.pick(animal)}
       >
-        <Swimmer animal={animal}/>
+        <Swimmer animal={animal} riders={@river.riders_of(animal).size}/>
         if not @is_level and @standings.find(animal) is some(rank) {
           <span class="rank">{rank + 1}</span>
         }
@@ -81,8 +81,9 @@ fn describe(river: River, animal: Animal) -> Text {
   if river.is_snagged(animal) { "{animal.title}, in trouble" } else { "{animal.title}, swimming" }
 }
 
-view Swimmer(animal: Animal) {
-  live back = 72 + 8 * Int(animal.bears)
+// A back stretches to seat its riders, so that none hides another.
+view Swimmer(animal: Animal, riders: Int) {
+  live back = 72 + 8 * Int(animal.bears) + 56 * max(riders - 1, 0)
 
   <svg class="figure" viewBox="-50 -50 100 100" aria-hidden="true">
     <g class="afloat">

@@ -1,5 +1,5 @@
 .crossing {
-  --picture-height: clamp(19rem, 100dvh - 25.5rem, 36rem);
+  --picture-height: clamp(24rem, 100dvh - 25.5rem, 36rem);
 
   /* A picture that was much wider than this would have its horizon among the swimmers. */
   max-width: calc(var(--picture-height) * 2.6 + 21rem);
@@ -27,7 +27,7 @@
 .so-far .own { background: var(--dusk); }
 
 @media (max-width: 62rem) {
-  .crossing { padding-inline: 0.7rem; grid-template: "course" auto "picture" clamp(19rem, 50vw, 26rem) "below" minmax(14rem, auto) "story" 20rem / minmax(0, 1fr); }
+  .crossing { padding-inline: 0.7rem; grid-template: "course" auto "picture" clamp(24rem, 60vw, 30rem) "below" minmax(14rem, auto) "story" 20rem / minmax(0, 1fr); }
   .course li { font-size: 0.72rem; }
   .telling p { font-size: 1.2rem; }
 }
