@@ -5,7 +5,7 @@ Run an animal race across a river, and read the zodiac that it makes for your fr
 Choose one of twelve animals. In each of six stretches of water, choose whom to ride, help or abandon. The other eleven do the same, and they remember how they were treated. The finishing order sets a cycle of years, and each animal's conduct becomes the character of its year. Then give the almanac two birth years, and it says how those people will get along. Press any verse that it cites to see that moment of the race again.
 
     stet run --watch    # serves it at http://127.0.0.1:8080
-    stet test           # runs the tests
+    stet test --scripts # runs the tests, and checks the built site's colors
     stet prove          # proves the claims
     stet release        # writes the site to site/dist, which works in any folder
 
@@ -26,7 +26,7 @@ It's written in Stet, whose pages are experimental. It needs Node 22.15 or later
 - An animal goes by the last thing that the other did to it. Its own deeds don't change that, so a wrong stands until the other is kind, even once it's been forgiven or avenged.
 - A rider lands just after its carrier. Any other tie goes to the smaller swimmer.
 - The winner names the year in which the race was started (by UTC), and the runner-up names the next. Years are calendar years, written with four digits.
-- While you're choosing a move, on a phone or anything wider, every animal's eyes are in sight, and each place number, "You" and "Help!" is whole and beside its own animal.
+- While you're choosing a move, on a phone or anything wider, every animal's eyes are in sight, and each place number, "You" and "Help!" is whole and beside its own animal. Whoever is ahead is drawn ahead, but a tight pack is spread out, so the gaps aren't always to scale.
 
 ## Links and saved races
 
@@ -44,7 +44,7 @@ These hold for every call that returns. Working out a character, a verdict, a pa
 
 - **Each animal owns exactly one year in any twelve.** Two years have the same animal if they're a multiple of twelve apart, and not otherwise. The years follow the order of landing, in which nobody comes before an animal that got further, a rider follows its carrier, and other ties don't go to the heavier swimmer.
 - **No animal carries more than it can bear,** at any moment, and nobody rides a rider.
-- **The chronicle is what happened.** The river changes only by its verses. An animal that's said to have boarded, been thrown off, been caught or been freed really was, and none of that happens to an animal that the verse doesn't name.
+- **The chronicle is what happened.** The river changes only by its verses. An animal that's said to have boarded, been thrown off, been caught or been freed really was, and none of that happens to an animal that the verse doesn't name. When a rider gets off for a rescue or a new mount, the rules know which back it left, and they never give one that wasn't left.
 - **Only you choose your animal's deeds.** Your move is the next verse, and the verses before it stand. In the rest of that stretch, your animal begins no deed and isn't taken aboard. Rivals can still do things to it, such as climbing on its back.
 - **A move is refused in just three cases:** the race is over, the river doesn't permit it, or you ask to share a ride with a rival whose grudge against you still stands.
 - **Rivals remember.** A rival has no urge to begin a ride if either of the two has a grudge against the other, or to rescue an animal that has betrayed twice unless it owes that animal a kindness. One that owes it has some urge to rescue it whenever the river permits, but may not get a turn.
@@ -53,6 +53,7 @@ These hold for every call that returns. Working out a character, a verdict, a pa
 - **Every verdict rests on this race.** Two animals that had to do with each other are judged by all the deeds between them, and none is left out. Two that didn't are judged by how each last stood with a third, and by how they landed only if there's no animal that both met. Two people with the same animal are shown its landing. In each case the race bears out the kind of verdict, and which animal is given which part.
 - **Each person gets their own animal's part,** and the verdict is the same whichever year is typed first. Any two years from 1000 to 9999 get one.
 - **Moons and threads follow how a pair parted.** Two whose last deed was a betrayal get one or two moons and a bitter thread. Two whose last deed was a kindness get a warm thread and four moons, or five if each helped the other and neither did a wrong. Two that never met get from two to four moons, and no thread.
+- **An unfinished race never pushes a finished one off your list.** The newest twelve of each kind are kept, in their order. Telling which races are finished, saving the list and how the two kinds are mixed in it are only tested.
 
 site/src/rules/evidence.stet says what counts as grounds for each of these. The proofs can't tell whether those grounds are the right ones.
 
@@ -64,13 +65,14 @@ That each verse is possible is checked on every call, as it's written. So is the
 
 The proofs stop at the values that the rules give. None says what a sentence means or what a view draws, so these are only tested:
 
-- **The words.** Each kind of verse is compared with its whole sentence, or for a stretch's scenery with a phrase. Each kind of reading is staged and checked for who is given which part. The horoscopes are made up, and no test can tell whether they suit their traits.
-- **The page.** That it shows the traits, verses, moons, threads and faces that the rules gave, that a citation opens its own verse, and that a button makes the move that it names. These are read back from a few fixed races. No test looks at colors.
+- **The words.** Each kind of verse is compared with its whole sentence, or for a stretch's scenery with a phrase. In drawn races, every rider that leaves a back is said to, and the player's animal is never said to make room. Each kind of reading is staged and checked for who is given which part. The horoscopes are made up, and no test can tell whether they suit their traits.
+- **The page.** That it shows the traits, verses, moons, threads and faces that the rules gave, that a citation opens its own verse, and that a button makes the move that it names. These are read back from a few fixed races. site/test/colors.mjs opens one reading in Chromium, and checks the colors of its moons, and of a warm and a bitter thread against the legend.
+- **The picture of the river.** In drawn races, each swimmer has water of its own whenever there's a move to choose. That labels and eyes are then in sight is measured in Chromium, for a few fixed races and screens. Only the step that spreads a pack is proved: it keeps the swimmers in order, and leaves room between each and the sixth behind it.
 - **The lengths that you're promised.** In drawn races, every move that's offered is played, and has to bring what the page said unless a rival interferes.
 - **The year of the race,** which is read from the clock and kept in the link.
 - **The course of a race.** What the river permits apart from weight, what each deed gains, where animals are caught, that there are six stretches, which rivals get a turn, and that the lots which rivals draw follow their urges.
 - **Choices among true things.** Which trait is named first, which third is chosen when several would do, which deeds are offered first, and the exact moons within the ranges above.
-- **Links and saved races,** showing a link that the browser won't copy, and refusing a year that's mistyped.
+- **Links and saved races.** That names stay after the `#` and come back exactly, that old links open, and that a reading opens in sight. Also showing a link that the browser won't copy, and refusing a year that's mistyped.
 
 ## The code
 
