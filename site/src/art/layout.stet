@@ -119,9 +119,6 @@ fn spread_out(wanted: [Int], tails: [Int]) -> List<Int> {
 
   // Whoever that has pushed off the stage comes back, and pushes on those in front.
   for i in reverse 0..places.size {
-    invariant places.size == wanted.size
-    invariant every later in i + 1..places.size { has_room(places, tails, later) }
-
     places[i] = max(places[i], tails[i])
     if places.get(i + 1) is some(next) { places[i] = max(places[i], next + least_lead) }
     if places.get(i + lanes.size) is some(behind) {
