@@ -76,10 +76,13 @@ const flags = ["--headless", "--remote-debugging-pipe", `--user-data-dir=${profi
 // Chromium can't have its sandbox as root. It only opens this project's page.
 if (process.getuid?.() === 0) flags.push("--no-sandbox");
 const chromium = spawn(process.env.CHROME_PATH ?? "chromium", flags, {
-  stdio: ["ignore", "ignore", "ignore", "pipe", "pipe"],
+  stdio: ["ignore", "ignore", "pipe", "pipe", "pipe"],
   timeout: 120_000,
 });
-const exited = once(chromium, "exit");
+
+// Its helpers write to the profile too. They share its stderr, which closes when the last has gone.
+chromium.stderr.resume();
+const closed = once(chromium, "close");
 const send = connect(chromium);
 
 try {
@@ -96,8 +99,8 @@ try {
 
   check(colors);
 } finally {
-  chromium.kill();
-  await exited;
+  send("Browser.close");
+  await closed;
   server.close();
-  rmSync(profile, { recursive: true, force: true, maxRetries: 10 });
+  rmSync(profile, { recursive: true, force: true });
 }
