@@ -2,7 +2,7 @@
 
 Run an animal race across a river, and read the zodiac that it makes for your friends.
 
-Choose one of twelve animals. In each of six stretches of water, choose whom to ride, help or abandon. The other eleven do the same, and they remember how they were treated. The finishing order sets a cycle of years, and each animal's conduct becomes the character of its year. Then give the almanac two birth years, and it says how those people will get along. Press any verse that it cites to see that moment of the race again.
+Choose one of twelve animals. In each of six stretches of water, choose whom to ride, help or abandon. The other eleven do the same, and they remember how they were treated. The finishing order sets a cycle of years, and each animal's conduct becomes the character of its year. Then give the almanac two birth years, and it says how those people will get along. Press any verse that it cites to see that moment of the race again. Or enter a whole party once, and every race reads them all and says who sits where.
 
     stet run --watch    # serves it at http://127.0.0.1:8080
     stet test --scripts # runs the tests, and checks the built site's colors
@@ -28,12 +28,24 @@ It's written in Stet, whose pages are experimental. It needs Node 22.15 or later
 - The winner names the year in which the race was started (by UTC), and the runner-up names the next. Years are calendar years, written with four digits.
 - While you're choosing a move, on a phone or anything wider, every animal's eyes are in sight, and each place number, "You" and "Help!" is whole and beside its own animal. Whoever is ahead is drawn ahead, but a tight pack is spread out, so the gaps aren't always to scale.
 
+## The party
+
+- Guests are added, corrected and removed on the first screen, or in the almanac's chapter "The party". A race needs none. There are twelve at most, in the order added, and a corrected guest keeps their place.
+- A guest has a birth year of four digits, and a name of one to thirty characters once trimmed. Characters are counted as a reader sees them, so an emoji or an accented letter is one. No two guests have exactly the same name, though "Ana" and "ana" may both come. A refusal says why, and keeps what you typed.
+- The browser keeps one party for all races. Each change is made to the party as it's saved at that moment, so two tabs keep each other's changes. A correction changes only the fields that you changed, and is refused if another tab has since renamed or removed that guest.
+- Each guest gets their animal's strongest trait that no earlier guest got, whatever that guest's animal, or its strongest if none is left.
+- Every pair is shown with its moons. Pressing one opens those two in "Read for two", where typing changes no guest.
+- Three or more guests sit at a round table, with the first at the top. The seating is the one whose worst pair of neighbors has the most moons, and among those, the most moons in all. If seatings still tie, the first seat clockwise where they differ goes to the guest who was added earlier. Neighbors with two moons or fewer are named under the table.
+
 ## Links and saved races
 
 - The address holds the whole race, so a reload loses no move and a link shows a friend the same almanac. An old link always gives the same events, verse numbers, years, traits and verdicts, though the wording may change.
 - A link to a reading holds both names and both years after a `#`, which a browser doesn't send to the site's host. No link that the page makes has a name or a birth year before its `#`, and package.stet bars the page from making requests.
 - Older links have the people in the query, and still open. If a link has both, the people after the `#` win, and nothing is filled in from the query.
 - A link to a reading opens with its moons, title and forecast in sight, even in a tab that already shows that race. What's typed in "Read for two" doesn't outlast a reload.
+- A link to a party holds every guest after the `#`, as in `#guest=Ana-1990&guest=Bo-1989`. It opens at "The party", scrolled into sight, even in a tab that already shows that race. "Copy link" names nobody, and a link to a reading names only its two.
+- A party that came by link can't be edited, and opening it never changes yours. "Keep this party" replaces yours, asking first if you have any guests, and "Show my party" goes back to yours. Either takes the guests out of the address, and until then they outlast a reload.
+- If the form would refuse any guest in a link, a thirteenth included, the link's party is damaged. None of it is shown, and it can't be kept.
 - The browser keeps your newest twelve finished races and, apart from those, your newest twelve unfinished ones, in one list, newest first. A race is finished from its last move, and an unfinished race never pushes a finished one off the list.
 
 ## The rules that it keeps
