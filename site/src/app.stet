@@ -15,7 +15,11 @@ const config = site.Config { base: "./" }
 view Page() {
   <div class="dark">
     if address.tale is some(tale) and address.race is some(race) {
-      <Story key={(tale.year, tale.hero, tale.seed, address.visits)} race={race} almanac={address.almanac}/>
+      <Story
+        key={(tale.year, tale.hero, tale.seed, address.visits)}
+        race={race}
+        almanac={address.almanac}
+      />
     } else {
       <NearBank has_bad_link={address.code is not none} on.start={address.start(value)}/>
     }
