@@ -1,0 +1,105 @@
+// The friends whom every race is read for.
+import json { Json }
+import unicode
+import ./person { Person }
+import ./tale { Year, parse_year }
+
+pub const most_guests = 12
+pub const longest_name = 30
+
+pub data Guest { name: Text, year: Year }
+pub Guest is Json
+
+// The guest as they would be typed into a form.
+pub fn Guest.person(self) -> Person { Person { name: @name, year: "{@year}" } }
+
+pub type Refusal = full | no_name | long_name | name_taken | bad_year | gone
+
+// The guests are in the order that they were added.
+pub type Party { pub readonly guests: List<Guest> = [] }
+  claim @guests.size <= most_guests
+  claim every guest in @guests {
+    not guest.name.is_empty() and unicode.grapheme_count(guest.name) <= longest_name
+  }
+  // allow(slow-guard): the first claim stops a list of more than twelve.
+  claim every i in 0..@guests.size {
+    every j in 0..i { @guests[i].name != @guests[j].name }
+  }
+
+pub Party is Json
+
+pub fn Party.new() -> Party {
+  claim result.guests.is_empty()
+
+  Party {}
+}
+
+spec fn is_well_typed(typed: Person) -> Bool {
+  name = unicode.trim(typed.name)
+  not name.is_empty() and unicode.grapheme_count(name) <= 30 and parse_year(typed.year) is not none
+}
+
+spec fn is_as_typed(guest: Guest, typed: Person) -> Bool {
+  guest.name == unicode.trim(typed.name) and guest.year == parse_year(typed.year)
+}
+
+fn guest_from(typed: Person) -> Guest fails Refusal {
+  name = unicode.trim(typed.name)
+  if name.is_empty() { fail Refusal.no_name }
+  if unicode.grapheme_count(name) > longest_name { fail Refusal.long_name }
+  Guest { name, year: parse_year(typed.year) else fail Refusal.bad_year }
+}
+
+pub fn Party.add(edit self, typed: Person) fails Refusal {
+  spec earlier = old @guests
+  spec is_new = every guest in earlier { guest.name != unicode.trim(typed.name) }
+  claim succeeds == (earlier.size < 12 and is_well_typed(typed) and is_new)
+  claim if fails { @guests == earlier }
+  claim if succeeds {
+    @guests.size == earlier.size + 1
+      and @guests[..earlier.size] == earlier
+      and is_as_typed(@guests[earlier.size], typed)
+  }
+
+  if @guests.size == most_guests { fail Refusal.full }
+  guest = guest_from(typed)
+  if @guests.any(other => other.name == guest.name) { fail Refusal.name_taken }
+  @guests.push(guest)
+}
+
+// `seen` is the guest as the form first showed them. Another tab may have corrected their year
+// since then, and that stands unless the year was changed here too.
+pub fn Party.correct(edit self, seen: Guest, typed: Person) fails Refusal {
+  spec earlier = old @guests
+  spec is_free = every guest in earlier {
+    guest.name == seen.name or guest.name != unicode.trim(typed.name)
+  }
+
+  claim succeeds
+    == (earlier.any(guest => guest.name == seen.name) and is_well_typed(typed) and is_free)
+  claim @guests.size == earlier.size
+  claim every place, was in earlier {
+    if fails or was.name != seen.name {
+      @guests[place] == was
+    } else if parse_year(typed.year) == seen.year {
+      @guests[place].name == unicode.trim(typed.name) and @guests[place].year == was.year
+    } else {
+      is_as_typed(@guests[place], typed)
+    }
+  }
+
+  place = @guests.find_where(guest => guest.name == seen.name) else fail Refusal.gone
+  guest = guest_from(typed)
+  if guest.name != seen.name and @guests.any(other => other.name == guest.name) {
+    fail Refusal.name_taken
+  }
+
+  year = if guest.year == seen.year { @guests[place].year } else { guest.year }
+  @guests[place] = Guest { name: guest.name, year }
+}
+
+pub fn Party.remove(edit self, name: Str) {
+  claim @guests == (old @guests).filter(guest => guest.name != name)
+
+  @guests.retain(guest => guest.name != name)
+}
