@@ -19,6 +19,10 @@ header .bad-link { padding: 0.5rem 1rem; border: 1px solid var(--cruel); border-
 .facts dt { color: var(--haze); font-size: 0.85rem; }
 .facts dd { margin: 0; font-size: 1.1rem; }
 
+.your-party { max-width: 46rem; margin-top: 2.4rem; }
+.your-party h2 { margin: 0; color: var(--gold); font-size: 1.3rem; }
+.your-party > p { margin: 0 0 0.8rem; color: var(--haze); text-wrap: balance; }
+
 @media (max-width: 60rem) {
   .line-up { grid-template-columns: repeat(6, 1fr); }
 }

@@ -2,6 +2,7 @@
 import ../art/faces { Portrait }
 import ../art/scenery { Scenery }
 import ../rules/animals { Animal }
+import ./guest_editor { GuestEditor }
 import ./past_races { PastRaces }
 
 pub view NearBank(has_bad_link: Bool, on.start: Animal) {
@@ -33,6 +34,11 @@ pub view NearBank(has_bad_link: Bool, on.start: Animal) {
     <section class="entrant">
       <Facts animal={@chosen}/>
       <button class="primary" on.click={on.start(@chosen)}>"Race as the {@chosen.title}"</button>
+    </section>
+    <section class="your-party">
+      <h2>"Your party"</h2>
+      <p>"Enter your friends once, if you like, and every race will read them and seat them."</p>
+      <GuestEditor/>
     </section>
     <PastRaces/>
   </main>

@@ -1,0 +1,114 @@
+// Where guests are added, corrected and removed.
+import icons { Icon }
+import widgets/dialog
+import ../guest_list
+import ../rules/party { Guest, Refusal }
+import ../rules/person { Person }
+import ../words/parties
+
+pub view GuestEditor() {
+  var correcting: Guest? = none
+
+  <div class="guest-editor" tabindex="-1">
+    if not guest_list.mine.guests.is_empty() {
+      <ol class="guests" aria-label="Guests">
+        for guest in guest_list.mine.guests key guest.name {
+          <li>
+            <span class="who"><bdi>{guest.name}</bdi>" "<small>{guest.year}</small></span>
+            <button class="plain" aria-label="Correct {guest.name}" on.click={@correcting = guest}>
+              <Icon name={icons.pencil}/>
+            </button>
+            <button
+              class="plain"
+              aria-label="Remove {guest.name}"
+              on.click={guest_list.remove(guest.name)}
+            >
+              <Icon name={icons.x}/>
+            </button>
+          </li>
+        }
+      </ol>
+    }
+    <AddForm/>
+    if @correcting is some(guest) {
+      <Correction seen={guest} on.close={@correcting = none}/>
+    }
+  </div>
+}
+
+view AddForm() {
+  var typed = Person {}
+  var refusal: Refusal? = none
+
+  fn add() {
+    guest_list.add(@typed) catch e {
+      @refusal = e
+      return
+    }
+
+    (@typed, @refusal) = (Person {}, none)
+    Window.focus("new-guest")
+  }
+
+  // A refusal may not be true of a party that has changed, as when room has been made.
+  task forget_refusal {
+    restart on guest_list.mine
+
+    @refusal = none
+  }
+
+  <form on.submit={add()}>
+    <GuestFields typed={edit @typed} whose="New guest’s" id="new-guest"/>
+    <button class="primary">"Add guest"</button>
+    <Reason refusal={@refusal}/>
+  </form>
+}
+
+view Correction(seen: Guest, on.close) {
+  var typed = seen.person()
+  var refusal: Refusal? = none
+
+  fn save() {
+    guest_list.correct(seen, @typed) catch e {
+      @refusal = e
+      return
+    }
+
+    on.close()
+  }
+
+  <dialog.Dialog class="correction" aria-label="Correct a guest" on.close={on.close()}>
+    <h2>"Correct a guest"</h2>
+    <form on.submit={save()}>
+      <GuestFields typed={edit @typed} whose="Corrected" id="corrected-guest"/>
+      <Reason refusal={@refusal}/>
+      <footer>
+        <button type="button" on.click={on.close()}>"Cancel"</button>
+        <button class="primary">"Save"</button>
+      </footer>
+    </form>
+  </dialog.Dialog>
+}
+
+// The name has no maxlength, which would cut a pasted one short without saying why.
+view GuestFields(edit typed: Person, whose: Str, id: HtmlName) {
+  <label>
+    "Name"
+    <input id={id} aria-label="{whose} name" autocomplete="off" value={edit @typed.name}/>
+  </label>
+  <label>
+    "Birth year"
+    <input
+      aria-label="{whose} birth year"
+      inputmode="numeric"
+      autocomplete="off"
+      value={edit @typed.year}
+    />
+  </label>
+}
+
+view Reason(refusal: Refusal?) {
+  if refusal is some(found) {
+    <p class="refusal" role="alert">{parties.reason(found)}</p>
+  }
+}

@@ -1,0 +1,107 @@
+import test_tabs { BrowserTab, css, open_tab, role }
+import ./known_party { add, correct, listed, six, twelve }
+
+with test_tabs
+
+fn tab_with(guests: [Text]) -> BrowserTab {
+  tab = open_tab("/")
+  add(tab, guests)
+  tab
+}
+
+fn new_guest(tab: BrowserTab) -> Text {
+  "{tab.value("New guest’s name")} {tab.value("New guest’s birth year")}"
+}
+
+test "guests are listed in the order added, and outlast a reload" {
+  tab = tab_with(six)
+  expect listed(tab) == six
+  expect new_guest(tab) == " " and tab.is_focused("New guest’s name")
+  tab.click("Remove Cy")
+  tab.reload()
+  expect listed(tab) == ["Ana 1990", "Bo 1989", "Di 1993", "Ed 1988", "Flo 1986"]
+}
+
+test "a refusal says why, and keeps what was typed" {
+  tab = tab_with(six)
+  for (guest, reason) in [
+    (" Ana  2001", "Another guest already has that name."),
+    (" 2001", "A guest needs a name."),
+    ("Gus 91", "A birth year has four digits, like 1994."),
+    ("{"G".repeat(31)} 1991", "A name can have thirty characters at most."),
+  ] {
+    add(tab, [guest])
+    expect tab.texts(role(:alert)) == [reason]
+    expect new_guest(tab) == guest and listed(tab) == six
+  }
+
+  add(tab, ["Gus 1991"])
+  expect tab.count(role(:alert)) == 0 and listed(tab) == six + ["Gus 1991"]
+}
+
+test "a thirteenth guest is refused until room is made" {
+  tab = tab_with(twelve + ["Max 2000"])
+  expect tab.texts(role(:alert)) == ["The table seats twelve at most. Remove a guest to make room."]
+  expect listed(tab) == twelve
+  tab.click("Remove Ana")
+  expect tab.count(role(:alert)) == 0
+  tab.click("Add guest")
+  expect listed(tab) == twelve[1..] + ["Max 2000"]
+}
+
+test "a corrected guest keeps their place, and can't take another's name" {
+  tab = tab_with(six)
+  correct(tab, "Bo", "name", "Cy")
+  expect tab.texts(role(:alert)) == ["Another guest already has that name."]
+  expect tab.value("Corrected name") == "Cy" and tab.value("Corrected birth year") == "1989"
+  tab.click("Cancel")
+  expect listed(tab) == six
+
+  correct(tab, "Bo", "birth year", "2001")
+  expect listed(tab) == ["Ana 1990", "Bo 2001"] + six[2..] and tab.count(role(:dialog)) == 0
+}
+
+test "two tabs that each add a guest both keep them" {
+  (one, another) = (tab_with(six), open_tab("/"))
+  add(one, ["Gus 1991"])
+  add(another, ["Hal 1992"])
+  for tab in [one, another] {
+    tab.reload()
+    expect listed(tab) == six + ["Gus 1991", "Hal 1992"]
+  }
+}
+
+test "a change keeps what another tab saved, even before this one has heard of it" {
+  tab = tab_with(["Ana 1990"])
+  tab.store(:local, "party", `{"guests": [{"name": "Bo", "year": 1989}]}`, is_heard: false)
+  add(tab, ["Cy 1994"])
+  expect listed(tab) == ["Bo 1989", "Cy 1994"]
+}
+
+test "two tabs that correct one guest at the same time lose nothing" {
+  (one, another) = (tab_with(six[..3]), open_tab("/"))
+  one.click("Correct Bo")
+  one.type("Corrected name", "Bob")
+  another.click("Remove Ana")
+  correct(another, "Bo", "birth year", "2001")
+  one.click("Save")
+  expect listed(another) == ["Bob 2001", "Cy 1994"]
+
+  one.click("Correct Cy")
+  one.type("Corrected birth year", "1995")
+  another.click("Remove Cy")
+  one.click("Save")
+  expect one.texts(role(:alert)) == ["This guest has been renamed or removed in another tab."]
+  expect one.value("Corrected birth year") == "1995" and listed(another) == ["Bob 2001"]
+}
+
+test "a saved party that breaks the rules isn't shown, and a race can still be run" {
+  tab = open_tab("/")
+  ana = `{"name": "Ana", "year": 1990}`
+  other = each(ana, `{"name": "", "year": 1990}`, `{"name": "Bo", "year": 89}`)
+  tab.store(:local, "party", `{"guests": [` + "{ana}, {other}" + `]}`)
+  tab.reload()
+  expect listed(tab) == []
+  tab.click("Race as the Otter")
+  expect tab.count(css(".stage")) == 1
+}

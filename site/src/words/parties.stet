@@ -1,0 +1,11 @@
+// What the page says about a party.
+import ../rules/party { Refusal }
+
+pub table reason(refusal: Refusal) -> Str {
+  :full       => "The table seats twelve at most. Remove a guest to make room."
+  :no_name    => "A guest needs a name."
+  :long_name  => "A name can have thirty characters at most."
+  :name_taken => "Another guest already has that name."
+  :bad_year   => "A birth year has four digits, like 1994."
+  :gone       => "This guest has been renamed or removed in another tab."
+}
