@@ -13,7 +13,7 @@ h1 { margin: 0 0 0.7rem; color: var(--gold); font-size: 2rem; outline: none; }
 
 /* On paper, the same names stand for inks. */
 .paper {
-  --haze: #6a5c55; --edge: #d9c7a3; --kind: #1f7350; --cruel: #b23a26; --rubric: #9a3b22; --ring: #9a3b22;
+  --haze: #6a5c55; --edge: #d9c7a3; --kind: #1f7350; --cruel: #b23a26; --rubric: #9a3b22; --ring: #9a3b22; --sheet: var(--moonlight);
   margin: 0; padding: 1.2rem 1.8rem 1.6rem; border-radius: 0.6rem; background: var(--moonlight); color: #2a2036;
   outline: 1px solid var(--edge); outline-offset: -0.45rem;
 }
@@ -22,4 +22,10 @@ h1 { margin: 0 0 0.7rem; color: var(--gold); font-size: 2rem; outline: none; }
   .book { grid-template-columns: minmax(0, 1fr); gap: 1rem; padding-inline: 0.7rem; }
   .frontispiece { position: static; width: min(100%, 30rem); }
   .paper { padding-inline: 1.1rem; }
+}
+
+/* All four chapters fit across a phone. */
+@media (max-width: 34rem) {
+  .pages :global([role="tablist"]) { padding: 0 0.5rem; }
+  .pages :global([role="tab"]) { flex: auto; padding-inline: 0.2rem; font-size: 0.85rem; }
 }

@@ -1,18 +1,21 @@
 // The almanac, with the wheel of years beside its pages.
 import widgets/tabs
 import ../art/wheel { Wheel }
+import ../guest_list
 import ../rules/almanac { Almanac }
 import ../rules/animals { Animal }
 import ../rules/person { pair_of }
 import ../sharing
 import ./chronicle_page { ChroniclePage }
 import ./pair_page { PairPage }
+import ./party_page { PartyPage }
 import ./replay { Replay }
 import ./year_page { YearPage }
 
 table Chapter | title: Str {
   years       | "The years"
   pair        | "Read for two"
+  party       | "The party"
   race        | "The race"
 }
 
@@ -25,9 +28,11 @@ pub view Book(almanac: Almanac, hero: Animal) {
 
   live signs = [@one, @another].filter_map(it => it.animal(almanac.cycle))
   live pair = pair_of(almanac, @one, @another)
+  live guest_signs = guest_list.mine.guests.map(guest => almanac.cycle.animal_of(guest.year))
   live lit: List<Animal> = match @chapter {
     :years => [@shown]
     :pair => if @pair is some(found) { found.verdict.cast() } else { @signs }
+    :party => Animal.all.filter(animal => @guest_signs.has(animal))
     :race => []
   }
 
@@ -88,6 +93,7 @@ pub view Book(almanac: Almanac, hero: Animal) {
             pair={@pair}
             on.cite={@cited = value}
           />
+          :party => <PartyPage almanac={almanac} on.cite={@cited = value}/>
           :race => <ChroniclePage chronicle={almanac.chronicle} on.cite={@cited = value}/>
         }
       </tabs.Panel>

@@ -1,5 +1,6 @@
 // The guests that the page tests share, each as a name, a space and a year.
-import test_tabs { BrowserTab, css }
+import test_tabs { BrowserTab, css, open_tab, role }
+import ./known_race
 
 pub const six: List<Text> = ["Ana 1990", "Bo 1989", "Cy 1994", "Di 1993", "Ed 1988", "Flo 1986"]
 
@@ -22,3 +23,30 @@ pub fn correct(tab: BrowserTab, name: Str, field: Str, typed: Str) {
 }
 
 pub fn listed(tab: BrowserTab) -> List<Text> { tab.texts(css(".guests .who")) }
+
+// Adds the guests on the first screen, and turns to their chapter of the Fox's race.
+pub fn fox_with(guests: [Text], browser: Str = "tab") -> BrowserTab {
+  tab = open_tab("/", browser: browser)
+  add(tab, guests)
+  open_party(tab, known_race.fox_finished)
+  tab
+}
+
+pub fn open_party(tab: BrowserTab, race: Str) {
+  tab.visit(race)
+  tab.click(role(:tab, "The party"))
+}
+
+// Each is like "Ana Fox Forgiving", and the face has to be that animal's.
+pub fn sketched(tab: BrowserTab) -> List<Text> {
+  (signs, qualities) = (tab.texts(css(".sketch .sign")), tab.texts(css(".sketch .trait h3")))
+  var found = List<Text>()
+  for i, name in tab.texts(css(".sketch header h3")) {
+    animal = signs[i].cut_last(' ').1 else panic("a sign ends with its animal")
+    face = css(".sketch:nth-of-type({i + 1}) .face")
+    expect tab.attribute(face, "data-animal") == animal.lower_ascii()
+    found.push("{name} {animal} {qualities[i]}")
+  }
+
+  found
+}
