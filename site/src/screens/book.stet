@@ -4,6 +4,7 @@ import ../art/wheel { Wheel }
 import ../guest_list
 import ../rules/almanac { Almanac }
 import ../rules/animals { Animal }
+import ../rules/party { Guest }
 import ../rules/person { pair_of }
 import ../sharing
 import ./chronicle_page { ChroniclePage }
@@ -53,6 +54,12 @@ pub view Book(almanac: Almanac, hero: Animal) {
     Window.focus("first-year")
   }
 
+  fn read_for(first: Guest, second: Guest) {
+    (@one, @another) = (first.person(), second.person())
+    @chapter = :pair
+    Window.scroll_into_view("verdict")
+  }
+
   <main class="book">
     <div class="frontispiece">
       <h1 tabindex="-1" autofocus>"The Almanac of {almanac.cycle.first_year}"</h1>
@@ -93,7 +100,7 @@ pub view Book(almanac: Almanac, hero: Animal) {
             pair={@pair}
             on.cite={@cited = value}
           />
-          :party => <PartyPage almanac={almanac} on.cite={@cited = value}/>
+          :party => <PartyPage almanac={almanac} on.cite={@cited = value} on.pair={read_for(value.0, value.1)}/>
           :race => <ChroniclePage chronicle={almanac.chronicle} on.cite={@cited = value}/>
         }
       </tabs.Panel>

@@ -8,11 +8,9 @@
 
 .invitation { margin: 0.6rem 0 0; padding: 2.5rem 1rem; border-top: 1px solid var(--edge); color: var(--haze); font-size: 1.15rem; font-style: italic; text-align: center; text-wrap: balance; }
 
-.verdict { margin-top: 0.6rem; padding: 0.9rem 0; border-block: 1px solid var(--edge); text-align: center; scroll-margin-bottom: 25dvh; }
+.verdict { margin-top: 0.6rem; padding: 0.9rem 0; border-block: 1px solid var(--edge); text-align: center; scroll-margin-block: 1rem 25dvh; }
 .verdict h2 { margin: 0; font-size: clamp(1.5rem, 4vw, 2rem); }
 .forecast { margin: 0.3rem 0 0; font-size: 1.15rem; font-style: italic; line-height: 1.35; overflow-wrap: anywhere; text-wrap: balance; }
-.moons { display: block; width: 7.5rem; margin: auto; fill: none; stroke: #a87a1c; stroke-width: 1.3; }
-.moons .full { fill: #efb944; }
 
 .grounds { margin-top: 0.9rem; }
 .grounds h3 { margin: 0; color: var(--rubric); font-size: 1.1rem; font-weight: 700; }

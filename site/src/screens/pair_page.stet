@@ -1,5 +1,6 @@
 // The almanac's reading for two birth years.
 import ../art/faces { Portrait }
+import ../art/moons { Moons }
 import ../rules/almanac { Almanac }
 import ../rules/animals { Animal }
 import ../rules/person { Pair, Person }
@@ -122,12 +123,4 @@ view Temper(almanac: Almanac, animal: Animal, subject: Str, on.cite: Int) {
     title="{subject} {@strongest.quality.name}"
     on.cite={on.cite(value)}
   />
-}
-
-view Moons(count: Int) {
-  <svg class="moons" viewBox="0 0 130 22" role="img" aria-label="Harmony: {count} of 5 moons">
-    for i in 0..5 {
-      <circle class.full={i < count} cx={13 + 26 * i} cy="11" r="9"/>
-    }
-  </svg>
 }

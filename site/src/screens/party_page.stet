@@ -1,13 +1,16 @@
 // The almanac's reading for a whole party.
 import ../art/faces { Portrait }
+import ../art/moons { Moons }
 import ../guest_list
 import ../rules/almanac { Almanac }
+import ../rules/chart { Chart }
 import ../rules/gathering { Sketch }
-import ../rules/party { Party }
+import ../rules/party { Guest, Party }
+import ../words/parties
 import ./guest_editor { GuestEditor }
 import ./year_page { TraitEntry }
 
-pub view PartyPage(almanac: Almanac, on.cite: Int) {
+pub view PartyPage(almanac: Almanac, on.cite: Int, on.pair: (Guest, Guest)) {
   <h2>"Your party"</h2>
   if guest_list.mine.guests.is_empty() {
     <p class="invitation">
@@ -16,12 +19,18 @@ pub view PartyPage(almanac: Almanac, on.cite: Int) {
   }
   <GuestEditor/>
   if not guest_list.mine.guests.is_empty() {
-    <PartyReading almanac={almanac} party={guest_list.mine} on.cite={on.cite(value)}/>
+    <PartyReading
+      almanac={almanac}
+      party={guest_list.mine}
+      on.cite={on.cite(value)}
+      on.pair={on.pair(value)}
+    />
   }
 }
 
-view PartyReading(almanac: Almanac, party: Party, on.cite: Int) {
+view PartyReading(almanac: Almanac, party: Party, on.cite: Int, on.pair: (Guest, Guest)) {
   live sketches = gathering.sketches(almanac, party)
+  live chart = Chart(almanac, party)
 
   <section class="part">
     <h2>"The guests"</h2>
@@ -29,6 +38,9 @@ view PartyReading(almanac: Almanac, party: Party, on.cite: Int) {
       <GuestEntry almanac={almanac} sketch={sketch} on.cite={on.cite(value)}/>
     }
   </section>
+  if party.guests.size >= 2 {
+    <Pairs guests={party.guests} chart={@chart} on.pair={on.pair(value)}/>
+  }
 }
 
 view GuestEntry(almanac: Almanac, sketch: Sketch, on.cite: Int) {
@@ -47,4 +59,30 @@ view GuestEntry(almanac: Almanac, sketch: Sketch, on.cite: Int) {
       on.cite={on.cite(value)}
     />
   </article>
+}
+
+view Pairs(guests: List<Guest>, chart: Chart, on.pair: (Guest, Guest)) {
+  <section class="part">
+    <h2>"The pairs"</h2>
+    <p class="hint">"Press a pair for their reading."</p>
+    <ul class="pairs">
+      for i, one in guests key one.name {
+        for j, another in guests if j > i key another.name {
+          moons = chart.moons[i][j]
+          <li>
+            <button
+              class="plain"
+              aria-label={parties.pair_with_moons(one.name, another.name, moons)}
+              on.click={on.pair((one, another))}
+            >
+              <span class="names">
+                <bdi>{one.name}</bdi><i>" and "</i><bdi>{another.name}</bdi>
+              </span>
+              <Moons count={moons}/>
+            </button>
+          </li>
+        }
+      }
+    </ul>
+  </section>
 }

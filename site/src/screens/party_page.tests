@@ -1,5 +1,5 @@
 import test_tabs { BrowserTab, css, role }
-import ./known_party { add, correct, fox_with, open_party, six, sketched }
+import ./known_party { add, correct, fox_with, listed, open_party, six, sketched, twelve }
 import ./known_race
 
 with test_tabs
@@ -58,4 +58,52 @@ test "a year that's corrected by twelve has the same animal and place" {
   correct(tab, "Bo", "birth year", "2001")
   expect sketched(tab)[1] == "Bo Boar Vengeful"
   expect tab.texts(css(".sign"))[1] == "2001 · Year of the Boar"
+}
+
+fn pair(number: Int) -> Text { ".pairs li:nth-child({number}) button" }
+
+test "every pair is shown once, with the moons that Read for two gives it" {
+  tab = fox_with(six)
+  expect tab.texts(css(".pairs .names")) == [
+    "Ana and Bo", "Ana and Cy", "Ana and Di", "Ana and Ed", "Ana and Flo", "Bo and Cy", "Bo and Di",
+    "Bo and Ed", "Bo and Flo", "Cy and Di", "Cy and Ed", "Cy and Flo", "Di and Ed", "Di and Flo",
+    "Ed and Flo",
+  ]
+
+  for number in 1..=15 {
+    names = tab.texts(css(pair(number) + " bdi"))
+    moons = tab.count(css(pair(number) + " .full"))
+    tab.click(css(pair(number)))
+    expect [tab.value("First person’s name"), tab.value("Second person’s name")] == names
+    expect tab.count(css(".verdict .full")) == moons
+    tab.click(role(:tab, "The party"))
+  }
+}
+
+test "a pair opens in Read for two, where typing changes no guest" {
+  tab = fox_with(six)
+  tab.click("Bo and Cy, 1 moon")
+  expect tab.is_visible("An Old Grudge") and tab.texts(css(".grounds b")) == ["II.7"]
+  tab.type("First person’s name", "Bob")
+  tab.type("Second person’s birth year", "2000")
+  tab.click(role(:tab, "The party"))
+  expect listed(tab) == six and tab.is_visible("Bo and Cy, 1 moon")
+}
+
+test "one guest makes no pair, and twelve make sixty-six" {
+  (guests, pairs) = each((1, 0), (2, 1), (12, 66))
+  expect fox_with(twelve[..guests]).count(css(".pairs button")) == pairs
+}
+
+test "a pair that's pressed opens with its verdict in sight" {
+  set_time_limit(120s)
+  (width, height) = each((390, 800), (800, 390), (1200, 900))
+  tab = fox_with(twelve)
+  tab.resize(width, height)
+  for number in [1, 66] {
+    tab.click(css(pair(number)))
+    verdict = tab.bounding_box(css(".verdict"))
+    expect verdict.y >= 0.0 and verdict.y + verdict.height <= F64(height)
+    tab.click(role(:tab, "The party"))
+  }
 }

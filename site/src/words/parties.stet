@@ -9,3 +9,7 @@ pub table reason(refusal: Refusal) -> Str {
   :bad_year   => "A birth year has four digits, like 1994."
   :gone       => "This guest has been renamed or removed in another tab."
 }
+
+pub fn pair_with_moons(one: Str, another: Str, moons: Int) -> Text {
+  "{one} and {another}, {moons.with_noun("moon", "moons")}"
+}
