@@ -62,8 +62,11 @@ fn is_lit(thread: Thread, lit: [Animal]) -> Bool {
 }
 
 // The winner is at the top, and the years go clockwise.
-fn point(rank: Int, radius: F64) -> (F64, F64) {
-  angle = full_turn * F64(rank) / 12.0
+fn point(rank: Int, radius: F64) -> (F64, F64) { point_at(F64(rank) / 12.0, radius) }
+
+// The point that's some fraction of a turn clockwise from the top.
+pub fn point_at(turn: F64, radius: F64) -> (F64, F64) {
+  angle = full_turn * turn
   (50.0 + radius * angle.sin(), 50.0 - radius * angle.cos())
 }
 

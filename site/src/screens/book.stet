@@ -100,7 +100,11 @@ pub view Book(almanac: Almanac, hero: Animal) {
             pair={@pair}
             on.cite={@cited = value}
           />
-          :party => <PartyPage almanac={almanac} on.cite={@cited = value} on.pair={read_for(value.0, value.1)}/>
+          :party => <PartyPage
+            almanac={almanac}
+            on.cite={@cited = value}
+            on.pair={read_for(value.0, value.1)}
+          />
           :race => <ChroniclePage chronicle={almanac.chronicle} on.cite={@cited = value}/>
         }
       </tabs.Panel>

@@ -50,3 +50,13 @@ pub fn sketched(tab: BrowserTab) -> List<Text> {
 
   found
 }
+
+// The names clockwise from the top, each with the moons between it and the next.
+pub fn seats(tab: BrowserTab) -> Text {
+  var found = List<Text>()
+  for i, name in tab.texts(css(".seat bdi")) {
+    found.push("{name} {tab.count(css(".neighbors:nth-of-type({i + 1}) .full"))}")
+  }
+
+  found.join(" ")
+}

@@ -2,6 +2,9 @@ h2 { margin: 0 0 0.7rem; font-size: clamp(1.4rem, 4vw, 1.7rem); text-align: cent
 .invitation { margin: 0 0 1rem; color: var(--haze); font-size: 1.15rem; font-style: italic; text-align: center; text-wrap: balance; }
 .part { margin-top: 1.2rem; padding-top: 1rem; border-top: 1px solid var(--edge); }
 
+.total { margin: 0.9rem 0 0; font-size: 1.15rem; font-style: italic; text-align: center; }
+.uneasy { margin: 0.2rem 0 0; color: var(--cruel); line-height: 1.3; text-align: center; overflow-wrap: anywhere; white-space: pre-wrap; }
+
 .sketch + .sketch { margin-top: 1.3rem; }
 .sketch header { display: flex; align-items: center; gap: 0.8rem; margin-bottom: -0.6rem; }
 .sketch .medallion { padding: 0.5rem; --portrait: 2.6rem; }

@@ -1,11 +1,13 @@
 // The almanac's reading for a whole party.
 import ../art/faces { Portrait }
 import ../art/moons { Moons }
+import ../art/round_table { RoundTable }
 import ../guest_list
 import ../rules/almanac { Almanac }
 import ../rules/chart { Chart }
 import ../rules/gathering { Sketch }
 import ../rules/party { Guest, Party }
+import ../rules/seating
 import ../words/parties
 import ./guest_editor { GuestEditor }
 import ./year_page { TraitEntry }
@@ -32,6 +34,7 @@ view PartyReading(almanac: Almanac, party: Party, on.cite: Int, on.pair: (Guest,
   live sketches = gathering.sketches(almanac, party)
   live chart = Chart(almanac, party)
 
+  if party.guests.size >= 3 { <Seats sketches={@sketches} chart={@chart}/> }
   <section class="part">
     <h2>"The guests"</h2>
     for sketch in @sketches key sketch.guest.name {
@@ -41,6 +44,25 @@ view PartyReading(almanac: Almanac, party: Party, on.cite: Int, on.pair: (Guest,
   if party.guests.size >= 2 {
     <Pairs guests={party.guests} chart={@chart} on.pair={on.pair(value)}/>
   }
+}
+
+view Seats(sketches: List<Sketch>, chart: Chart) {
+  live seats = seating.seat(chart)
+  live seated = @seats.map(guest => sketches[guest])
+  live moons = seating.between(chart, @seats)
+
+  <section class="part">
+    <h2>"The table"</h2>
+    <RoundTable seated={@seated} moons={@moons}/>
+    <p class="total">"{@moons.sum()} moons in all"</p>
+    for seat, count in @moons if parties.is_uneasy(count) key seat {
+      (one, another) = (@seated[seat].guest, @seated[(seat + 1) % @seated.size].guest)
+      <p class="uneasy">
+        <bdi>{one.name}</bdi>" and "<bdi>{another.name}</bdi>
+        " sit together with only {count.with_noun("moon", "moons")}."
+      </p>
+    }
+  </section>
 }
 
 view GuestEntry(almanac: Almanac, sketch: Sketch, on.cite: Int) {

@@ -1,5 +1,5 @@
 import test_tabs { BrowserTab, css, role }
-import ./known_party { add, correct, fox_with, listed, open_party, six, sketched, twelve }
+import ./known_party { add, correct, fox_with, listed, open_party, seats, six, sketched, twelve }
 import ./known_race
 
 with test_tabs
@@ -106,4 +106,102 @@ test "a pair that's pressed opens with its verdict in sight" {
     expect verdict.y >= 0.0 and verdict.y + verdict.height <= F64(height)
     tab.click(role(:tab, "The party"))
   }
+}
+
+fn under_the_table(tab: BrowserTab) -> List<Text> { tab.texts(css(".total, p.uneasy")) }
+
+test "of two seatings that tie, the guest who was added earlier comes first" {
+  tab = fox_with(six)
+  expect seats(tab) == "Ana 4 Cy 3 Di 3 Bo 4 Ed 4 Flo 5"
+  expect under_the_table(tab) == ["23 moons in all"]
+  for i, animal in ["fox", "frog", "otter", "boar", "mouse", "duck"] {
+    expect tab.attribute(css(".seat:nth-child({i + 1}) .face"), "data-animal") == animal
+  }
+
+  expect tab.attribute(css(".neighbors:last-of-type"), "aria-label") == "Flo and Ana, 5 moons"
+}
+
+test "each race has its own seating, and neighbors with two moons are named" {
+  tab = fox_with(six)
+  tab.reload()
+  open_party(tab, boar_race)
+  expect seats(tab) == "Ana 4 Bo 4 Di 5 Cy 3 Ed 3 Flo 4"
+  open_party(tab, known_race.fox_finished)
+  tab.click("Remove Di")
+  expect seats(tab) == "Ana 4 Cy 2 Ed 4 Bo 4 Flo 5"
+  expect under_the_table(tab) == ["19 moons in all", "Cy and Ed sit together with only 2 moons."]
+}
+
+test "every uneasy pair of neighbors is named, even the last seat and the first" {
+  tab = fox_with(["Cy 1994", "Ed 1988", "Bo 1989"])
+  expect under_the_table(tab) == [
+    "7 moons in all",
+    "Cy and Ed sit together with only 2 moons.",
+    "Bo and Cy sit together with only 1 moon.",
+  ]
+}
+
+test "the worst pair counts before the total, and two guests have no table" {
+  tab = fox_with(["Flo 1986", "Ana 1990", "Gus 1991", "Ivy 1995"])
+  expect seats(tab) == "Flo 3 Gus 3 Ana 3 Ivy 3" and under_the_table(tab) == ["12 moons in all"]
+  tab.click("Remove Gus")
+  expect tab.count(css(".round-table")) == 1
+  tab.click("Remove Ivy")
+  expect tab.count(css(".round-table")) == 0 and under_the_table(tab) == []
+  expect tab.count(css(".pairs button")) == 1 and tab.count(css(".pairs .full")) == 5
+}
+
+test "guests with one animal sit in the order added" {
+  tab = fox_with(otters)
+  expect seats(tab) == "Uma 3 Al 3 Zoe 3 Bea 3 Max 3 Cal 3"
+  for number in 1..=15 { expect tab.count(css(pair(number) + " .full")) == 3 }
+}
+
+test "twelve guests are seated" {
+  tab = fox_with(twelve)
+  expect tab.texts(css(".seat bdi")).join(" ") == "Ana Bo Flo Jo Kit Lu Di Ivy Ed Hal Gus Cy"
+  expect under_the_table(tab) == ["49 moons in all"]
+  expect tab.count(css(".neighbors .full")) == 49
+}
+
+test "the seats go clockwise from the top, with each pair's moons between them" {
+  tab = fox_with(six[..4])
+  [top, right, bottom, left] = tab.bounding_boxes(css(".seat .portrait")) else panic("four seats")
+  expect top.y < right.y < bottom.y and left.x < top.x < right.x
+  expect (top.x - bottom.x).abs() < 1.0 and (left.y - right.y).abs() < 1.0
+  moon = tab.bounding_boxes(css(".neighbors .moon"))[0]
+  expect top.x + top.width < moon.x < right.x and top.y < moon.y < right.y
+}
+
+fn expect_all_to_fit(tab: BrowserTab) {
+  for part in ["html", ".paper", "[role=tablist]", ".pairs"] {
+    expect not tab.overflows_horizontally(css(part))
+  }
+
+  names = tab.bounding_boxes(css(".seat bdi"))
+  faces = tab.bounding_boxes(css(".seat .portrait"))
+  picture = tab.bounding_box(css(".round-table"))
+  for i, name in names {
+    expect picture.x <= name.x and name.x + name.width <= picture.x + picture.width
+    expect not faces.any(face => face.overlaps(name))
+    expect not names[..i].any(other => other.overlaps(name))
+  }
+}
+
+test "a party of any size fits a phone, and no name covers a face or another name" {
+  set_time_limit(120s)
+  guests = each(twelve, twelve.map(guest => guest.pad_start(35, 'W')))
+  tab = fox_with(guests)
+  for count in reverse 3..=12 {
+    for width in [360, 390] {
+      tab.resize(width, 800)
+      expect tab.count(css(".seat")) == count
+      expect_all_to_fit(tab)
+    }
+
+    tab.press_in(css(".guests li:first-child button:last-child"), "enter")
+  }
+
+  tab.visit("/")
+  expect not tab.overflows_horizontally(css("html"))
 }

@@ -13,3 +13,6 @@ pub table reason(refusal: Refusal) -> Str {
 pub fn pair_with_moons(one: Str, another: Str, moons: Int) -> Text {
   "{one} and {another}, {moons.with_noun("moon", "moons")}"
 }
+
+// Neighbors with so few moons are named under the table.
+pub fn is_uneasy(moons: Int) -> Bool { moons <= 2 }

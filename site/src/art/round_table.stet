@@ -1,0 +1,60 @@
+// The party at a round table. Each ray of moons points between the two neighbors that it's about.
+import ../rules/gathering { Sketch }
+import ../words/parties
+import ./faces { Portrait }
+import ./wheel { point_at }
+
+// Distances from the middle, in percent of the picture's width.
+const table_radius = 29.0
+const seat_radius = 39.5
+
+// `moons` has those between each seat and the next.
+pub view RoundTable(seated: List<Sketch>, moons: List<Int>) {
+  live share = 1.0 / F64(seated.size)
+
+  <div class="round-table" class.roomy={seated.size <= 8} role="group" aria-label="The round table">
+    <svg viewBox="0 0 100 100">
+      <circle class="floor" cx="50" cy="50" r="49.6"/>
+      <circle class="top" cx="50" cy="50" r={table_radius}/>
+      <circle class="ticks" cx="50" cy="50" r={table_radius - 1.2} pathLength="120"/>
+      <circle class="halo" cx="50" cy="50" r="7"/>
+      <circle class="lamp" cx="50" cy="50" r="5"/>
+      <path class="smile" d="M47 49.4q0.9 1 1.9 0M51.1 49.4q0.9 1 1.9 0M49 51.9q1 0.8 2 0"/>
+      for seat, count in moons key seat {
+        (one, another) = (seated[seat].guest, seated[(seat + 1) % seated.size].guest)
+        <g
+          class="neighbors"
+          class.uneasy={parties.is_uneasy(count)}
+          role="img"
+          aria-label={parties.pair_with_moons(one.name, another.name, count)}
+        >
+          <path class="edge" d={arc(F64(seat) * @share, F64(seat + 1) * @share)}/>
+          for i in 0..5 {
+            (x, y) = point_at((F64(seat) + 0.5) * @share, 24.8 - 3.6 * F64(i))
+            <circle class="moon" class.full={i < count} cx={x} cy={y} r={1.45 - 0.08 * F64(i)}/>
+          }
+        </g>
+      }
+      for seat in 0..seated.size {
+        (x, y) = point_at(F64(seat) * @share, table_radius)
+        <circle class="place" cx={x} cy={y} r="1"/>
+      }
+    </svg>
+    <ol aria-label="Seats, clockwise from the top">
+      for seat, sketch in seated key sketch.guest.name {
+        (x, y) = point_at(F64(seat) * @share, seat_radius)
+        <li class="seat" title={sketch.guest.name} style.left="{x}%" style.top="{y}%">
+          <Portrait animal={sketch.animal}/>
+          <bdi>{sketch.guest.name}</bdi>
+        </li>
+      }
+    </ol>
+  </div>
+}
+
+// The table's edge, from one fraction of a turn to another.
+fn arc(from: F64, to: F64) -> Text {
+  (x1, y1) = point_at(from, table_radius)
+  (x2, y2) = point_at(to, table_radius)
+  "M{x1} {y1}A{table_radius} {table_radius} 0 0 1 {x2} {y2}"
+}
