@@ -1,7 +1,7 @@
 import ./person { Person }
 import ./staging { almanac_of, finds }
 
-fn party_of(almanac: Almanac, animals: [Animal]) -> Party {
+fn guests_born_as(almanac: Almanac, animals: [Animal]) -> Party {
   var party = Party()
   for i, animal in animals {
     year = almanac.cycle.year_of(animal, 1900 + 12 * i)
@@ -14,7 +14,7 @@ fn party_of(almanac: Almanac, animals: [Animal]) -> Party {
 test "a trait isn't repeated, even for another animal, until none is left" {
   // Nobody swims and a rescue costs lengths, so the Otter lands next to last, and the Fox last.
   almanac = almanac_of(finds(:otter, :rescue, :bear) + finds(:fox, :rescue, :elk))
-  found = sketches(almanac, party_of(almanac, [:otter, :fox, :fox, :otter, :bear]))
+  found = sketches(almanac, guests_born_as(almanac, [:otter, :fox, :fox, :otter, :bear]))
   expect found.map(it => it.animal) == [:otter, :fox, :fox, :otter, :bear]
   expect found.map(it => it.known_for.quality) == [:brave, :serene, :brave, :unhurried, :lucky]
 

@@ -103,3 +103,24 @@ pub fn Party.remove(edit self, name: Str) {
 
   @guests.retain(guest => guest.name != name)
 }
+
+// The party that typing these people in turn would make. It's none if any would be refused.
+pub fn party_of(people: [Person]) -> Party? {
+  spec are_distinct = every i in 0..people.size {
+    every j in 0..i { unicode.trim(people[i].name) != unicode.trim(people[j].name) }
+  }
+
+  claim (result is not none)
+    == (people.size <= 12 and are_distinct and every typed in people { is_well_typed(typed) })
+  claim if result is some(party) {
+    party.guests.size == people.size
+      and every place, typed in people { is_as_typed(party.guests[place], typed) }
+  }
+
+  var party = Party()
+  for typed in people {
+    party.add(typed) catch _ { return none }
+  }
+
+  party
+}

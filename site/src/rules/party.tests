@@ -59,3 +59,9 @@ test "a correction keeps the guest's place, and what was changed elsewhere meanw
   expect listed(party) == "Bob 2001, Cy 1994"
   expect party.correct(bo, typed("Bo", "1977")) fails Refusal.gone
 }
+
+test "a list of people makes a party only if each of them would be taken" {
+  people = three().guests.map(guest => guest.person())
+  expect party_of(people) == three()
+  expect party_of(people + [typed("Bo ", "2001")]) is none
+}

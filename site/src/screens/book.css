@@ -6,6 +6,7 @@ h1 { margin: 0 0 0.7rem; color: var(--gold); font-size: 2rem; outline: none; }
 .legend span::before { content: ""; display: inline-block; width: 1.6rem; margin-inline-end: 0.4rem; border-top: 2px solid var(--kind); vertical-align: middle; }
 .legend .bitter::before { border-top: 2px dashed var(--cruel); }
 
+.pages { scroll-margin-top: 0.5rem; }
 .pages :global([role="tablist"]) { gap: 0.2rem; margin: 0; padding: 0 0.8rem; border: 0; box-shadow: none; }
 .pages :global([role="tab"]) { padding: 0.5rem 1rem; border: 0; border-radius: 0.6rem 0.6rem 0 0; background: var(--dusk); box-shadow: none; color: var(--moonlight); }
 .pages :global([role="tab"][aria-selected="true"]) { background: var(--moonlight); color: #2a2036; }

@@ -23,13 +23,21 @@ table Chapter | title: Str {
 pub view Book(almanac: Almanac, hero: Animal) {
   var one = sharing.linked_people().0
   var another = sharing.linked_people().1
-  var chapter = if @one.year.is_empty() { Chapter.years } else { Chapter.pair }
+  var chapter = if sharing.has_linked_party {
+    Chapter.party
+  } else if @one.year.is_empty() {
+    Chapter.years
+  } else {
+    Chapter.pair
+  }
+
   var shown = hero
   var cited: Int? = none
 
   live signs = [@one, @another].filter_map(it => it.animal(almanac.cycle))
   live pair = pair_of(almanac, @one, @another)
-  live guest_signs = guest_list.mine.guests.map(guest => almanac.cycle.animal_of(guest.year))
+  live party = if sharing.has_linked_party { sharing.linked_party } else { some(guest_list.mine) }
+  live guest_signs = (@party?.guests else []).map(guest => almanac.cycle.animal_of(guest.year))
   live lit: List<Animal> = match @chapter {
     :years => [@shown]
     :pair => if @pair is some(found) { found.verdict.cast() } else { @signs }
@@ -37,11 +45,14 @@ pub view Book(almanac: Almanac, hero: Animal) {
     :race => []
   }
 
-  // A link to a reading opens at its verdict, which on a phone is below the wheel and the form.
-  task show_linked_verdict {
-    if @pair is none { return }
+  // A link opens at its party or its verdict, which on a phone are below the wheel.
+  task show_what_is_linked {
     await next_draw()
-    Window.scroll_into_view("verdict")
+    if @chapter == :party {
+      Window.scroll_to("pages")
+    } else if @pair is not none {
+      Window.scroll_into_view("verdict")
+    }
   }
 
   fn turn_to_year(animal: Animal) {
@@ -69,7 +80,7 @@ pub view Book(almanac: Almanac, hero: Animal) {
         <span class="bitter">"parted badly"</span>
       </p>
     </div>
-    <div class="pages">
+    <div id="pages" class="pages">
       <tabs.Tabs
         id="chapters"
         aria-label="Chapters"
@@ -102,6 +113,7 @@ pub view Book(almanac: Almanac, hero: Animal) {
           />
           :party => <PartyPage
             almanac={almanac}
+            party={@party}
             on.cite={@cited = value}
             on.pair={read_for(value.0, value.1)}
           />

@@ -8,11 +8,28 @@ import ../rules/chart { Chart }
 import ../rules/gathering { Sketch }
 import ../rules/party { Guest, Party }
 import ../rules/seating
+import ../sharing
 import ../words/parties
 import ./guest_editor { GuestEditor }
 import ./year_page { TraitEntry }
 
-pub view PartyPage(almanac: Almanac, on.cite: Int, on.pair: (Guest, Guest)) {
+// The party is the player's own or a link's, and is none if the link's is damaged.
+pub view PartyPage(almanac: Almanac, party: Party?, on.cite: Int, on.pair: (Guest, Guest)) {
+  if sharing.has_linked_party { <LinkNotice party={party}/> } else { <OwnParty/> }
+  if party is some(shown) and not shown.guests.is_empty() {
+    <PartyReading
+      almanac={almanac}
+      party={shown}
+      on.cite={on.cite(value)}
+      on.pair={on.pair(value)}
+    />
+    <p class="buttons">
+      <button class="primary" on.click={sharing.share_party(shown)}>"Copy a link to this party"</button>
+    </p>
+  }
+}
+
+view OwnParty() {
   <h2>"Your party"</h2>
   if guest_list.mine.guests.is_empty() {
     <p class="invitation">
@@ -20,14 +37,17 @@ pub view PartyPage(almanac: Almanac, on.cite: Int, on.pair: (Guest, Guest)) {
     </p>
   }
   <GuestEditor/>
-  if not guest_list.mine.guests.is_empty() {
-    <PartyReading
-      almanac={almanac}
-      party={guest_list.mine}
-      on.cite={on.cite(value)}
-      on.pair={on.pair(value)}
-    />
+}
+
+view LinkNotice(party: Party?) {
+  if party is none {
+    <p class="notice" role="alert">"This link’s party is damaged, so it can’t be shown. Ask for the link again."</p>
+  } else {
+    <p class="notice">"This party came by link. Your own hasn’t been changed."</p>
   }
+  <p class="buttons">
+    <button class="second" on.click={sharing.leave_linked_party()}>"Show my party"</button>
+  </p>
 }
 
 view PartyReading(almanac: Almanac, party: Party, on.cite: Int, on.pair: (Guest, Guest)) {

@@ -1,0 +1,132 @@
+import test_tabs { BrowserTab, css, open_blank_tab, open_tab, role }
+import ./known_party { add, correct, fox_with, listed, seats, six, sketched, twelve }
+import ./known_race
+
+with test_tabs
+
+const fox = known_race.fox_finished
+const odd_name = "Bo & Jo, #2 = 100%"
+
+fn copy_link(tab: BrowserTab, button: Str = "Copy a link to this party") -> Text {
+  tab.click(button)
+  "/?{(tab.copied() else "").cut('?').1 else panic("nothing was copied")}"
+}
+
+fn link_for_six() -> Text {
+  tab = fox_with(six, browser: "sender")
+  correct(tab, "Bo", "name", odd_name)
+  link = copy_link(tab)
+  tab.close()
+  link
+}
+
+fn expect_linked_six(tab: BrowserTab) {
+  expect seats(tab) == "Ana 4 Cy 3 Di 3 {odd_name} 4 Ed 4 Flo 5"
+  expect tab.has_text(css(".notice"), "This party came by link.")
+  expect tab.count(css(".guest-editor")) == 0
+}
+
+fn saved_party() -> List<Text> {
+  tab = open_tab("/")
+  guests = listed(tab)
+  tab.close()
+  guests
+}
+
+test "a link shows its own party, through a reload, and mine stays saved" {
+  link = link_for_six()
+  expect link.cut('#').0 == fox
+  tab = open_tab("/")
+  if each(false, true) { add(tab, ["Zed 2000"]) }
+  (mine, stored) = (saved_party(), tab.stored(:local, "party"))
+  tab.visit(link)
+  expect_linked_six(tab)
+  tab.reload()
+  expect_linked_six(tab)
+  expect copy_link(tab) == link
+  expect saved_party() == mine and tab.stored(:local, "party") == stored
+
+  tab.click("Show my party")
+  expect listed(tab) == mine and sketched(tab).size == mine.size
+  expect tab.address() == fox and tab.count(css(".notice")) == 0
+}
+
+test "a link shows its party in a tab that already shows the race" {
+  link = link_for_six()
+  tab = open_tab(each(fox, link, "{fox}#guest=Zed-2000", "{fox}#year1=1997&year2=1987"))
+  tab.click(role(:tab, "The race"))
+  tab.visit(link)
+  expect_linked_six(tab)
+}
+
+test "any guest's name comes back exactly, and is never before the #" {
+  names: List<Text> = [
+    "a  b", "a+b", "%26%2525", "&guest=Eve-1990", "#?/;\\", ":~:text=a", "<\"'`>", "Zoë 龍🐉", "..",
+    "-", "e\u{301}", "é",
+  ]
+
+  sender = fox_with(names.map(name => "{name} 1990"), browser: "sender")
+  link = copy_link(sender)
+  expect link.cut('#').0 == fox and not link.contains(":~:")
+  tab = open_tab(link)
+  for i, name in names {
+    expect tab.attribute(css(".seat:nth-child({i + 1})"), "title") == name
+  }
+}
+
+test "a link to the almanac names no guest, and one to a reading names only its two" {
+  tab = if each(false, true) { open_tab(link_for_six()) } else { fox_with(six) }
+  expect copy_link(tab, "Copy link") == fox
+  tab.click("Ana and Cy, 4 moons")
+  expect copy_link(tab, "Copy a link to this reading")
+    == "{fox}#year1=1990&name1=Ana&year2=1994&name2=Cy"
+}
+
+test "a link to a party takes nobody from an old query" {
+  tab = open_tab("{fox}&year1=1990&name1=Ana&year2=1993#guest=Zed-2000")
+  tab.click(role(:tab, "Read for two"))
+  expect tab.value("First person’s name") == ""
+}
+
+test "a link with a guest that the form would refuse is damaged, and the rest still works" {
+  tab = open_tab("/")
+  add(tab, ["Zed 2000"])
+  thirteen = (twelve[6..] + ["Max 2000"]).map(it => "&guest={it.replace(" ", "-")}").join("")
+  damaged = each("Cy-94", "Ana-1994", "+-1994", "Cy", "{"C".repeat(31)}-1994", "Cy-1994{thirteen}")
+  tab.visit(link_for_six().replace("Cy-1994", damaged))
+  expect tab.has_text(role(:alert), "This link’s party is damaged")
+  expect not tab.has_text(css("body"), "Ana") and tab.count(css(".wheel button.lit")) == 0
+  expect tab.texts(css(".paper button")) == ["Show my party"]
+
+  tab.click(role(:tab, "The years"))
+  expect tab.is_visible("The Year of the Fox")
+  tab.click(role(:tab, "The party"))
+  tab.click("Show my party")
+  expect sketched(tab) == ["Zed Mouse Loyal"] and tab.count(css(".pairs, .round-table")) == 0
+}
+
+fn expect_chapter_in_sight(tab: BrowserTab, height: Int) {
+  for part in [role(:tab, "The party"), "Show my party"] {
+    box = tab.bounding_box(part)
+    expect box.y >= 0.0 and box.y + box.height <= F64(height)
+  }
+}
+
+test "a link to a party opens with its chapter in sight" {
+  set_time_limit(120s)
+  (width, height) = each((390, 800), (800, 390), (1200, 900))
+  link = "{fox}#guest=Ana-1990&guest=Bo-1989&guest=Cy-1994"
+  tab = open_blank_tab()
+  tab.resize(width, height)
+
+  // The second time, the tab already shows the link, and has been scrolled to its end.
+  for _ in 0..2 {
+    tab.visit(link)
+    expect_chapter_in_sight(tab, height)
+    expect tab.bounding_box(css(".round-table")).y < F64(height)
+    tab.focus("Copy a link to this party")
+  }
+
+  tab.visit("{link}&guest=Di")
+  expect_chapter_in_sight(tab, height)
+}
