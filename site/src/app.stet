@@ -1,6 +1,8 @@
 import site
+import widgets/dialog
 import widgets/toasts
 import ./address
+import ./guest_list
 import ./rules/almanac { Almanac }
 import ./rules/race { Race }
 import ./screens/book { Book }
@@ -11,6 +13,11 @@ import ./sharing { BrowserCopier, Copier }
 with Copier = BrowserCopier {}
 
 const config = site.Config { base: "./" }
+
+// Wherever the page replaces the saved party, it has found no guests there, or has been told yes.
+claim before guest_list.replace_with(_) {
+  last guest_list.has_guests returned false or last dialog.confirm returned true
+}
 
 view Page() {
   <div class="dark">

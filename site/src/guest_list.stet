@@ -15,3 +15,15 @@ pub fn correct(seen: Guest, typed: Person) fails Refusal {
 }
 
 pub fn remove(name: Str) { @saved.change(party => party.remove(name)) }
+
+// This reads what's saved, in case another tab's guest hasn't been heard of yet.
+pub fn has_guests() -> Bool {
+  @saved.read_again()
+  not @saved.value.guests.is_empty()
+}
+
+// Returns false if the browser wouldn't save it.
+pub fn replace_with(party: Party) -> Bool {
+  @saved.set(party)
+  not @saved.has_failed
+}

@@ -105,6 +105,59 @@ test "a link with a guest that the form would refuse is damaged, and the rest st
   expect sketched(tab) == ["Zed Mouse Loyal"] and tab.count(css(".pairs, .round-table")) == 0
 }
 
+test "keeping a link's party asks first, and from then on it's mine" {
+  tab = open_tab("/")
+  add(tab, ["Zed 2000"])
+  tab.visit(link_for_six())
+  tab.click("Keep this party")
+  tab.click("Cancel")
+  expect_linked_six(tab)
+  expect saved_party() == ["Zed 2000"]
+
+  tab.click("Keep this party")
+  tab.click("Replace my party")
+  expect tab.address() == fox and tab.count(css(".notice")) == 0
+  tab.click("Remove Di")
+  tab.reload()
+  tab.click(role(:tab, "The party"))
+  expect listed(tab) == ["Ana 1990", "{odd_name} 1989", "Cy 1994", "Ed 1988", "Flo 1986"]
+}
+
+test "keeping asks nothing if I have no guests" {
+  tab = open_tab("{fox}#guest=Ana-1990")
+  tab.click("Keep this party")
+  expect listed(tab) == ["Ana 1990"] and saved_party() == ["Ana 1990"]
+}
+
+test "keeping asks about a guest whom another tab has only just added" {
+  tab = open_tab("{fox}#guest=Ana-1990")
+  tab.store(:local, "party", `{"guests": [{"name": "Zed", "year": 2000}]}`, is_heard: false)
+  tab.click("Keep this party")
+  expect tab.is_visible("Replace your party?") and saved_party() == ["Zed 2000"]
+}
+
+test "a question about one link's party is dropped when another link is opened" {
+  tab = fox_with(["Zed 2000"])
+  tab.visit("{fox}#guest=Ana-1990")
+  tab.click("Keep this party")
+  tab.visit("{fox}#guest=Bo-1989")
+  expect tab.count(css("dialog")) == 0 and saved_party() == ["Zed 2000"]
+  tab.click("Keep this party")
+  tab.click("Replace my party")
+  expect saved_party() == ["Bo 1989"]
+}
+
+test "a link's party that can't be saved stays in the address" {
+  tab = open_tab("{fox}#guest=Ana-1990")
+  tab.set_storage_full(true)
+  tab.click("Keep this party")
+  expect tab.address() == "{fox}#guest=Ana-1990" and tab.count(role(:alert)) == 1
+  tab.set_storage_full(false)
+  tab.reload()
+  tab.click("Keep this party")
+  expect saved_party() == ["Ana 1990"]
+}
+
 fn expect_chapter_in_sight(tab: BrowserTab, height: Int) {
   for part in [role(:tab, "The party"), "Show my party"] {
     box = tab.bounding_box(part)

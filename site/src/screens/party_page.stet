@@ -1,4 +1,5 @@
 // The almanac's reading for a whole party.
+import widgets/dialog
 import ../art/faces { Portrait }
 import ../art/moons { Moons }
 import ../art/round_table { RoundTable }
@@ -40,14 +41,30 @@ view OwnParty() {
 }
 
 view LinkNotice(party: Party?) {
+  action keep(linked: Party) {
+    skip if running
+
+    if guest_list.has_guests() {
+      is_sure = await dialog.confirm("Replace your party?", detail: "The guests that you have now will be removed.", accept: "Replace my party", is_destructive: true)
+      if not is_sure { return }
+    }
+
+    // If it couldn't be saved, the link stays, so that a reload still has these guests.
+    if guest_list.replace_with(linked) { sharing.leave_linked_party() }
+  }
+
   if party is none {
     <p class="notice" role="alert">"This link’s party is damaged, so it can’t be shown. Ask for the link again."</p>
   } else {
     <p class="notice">"This party came by link. Your own hasn’t been changed."</p>
   }
   <p class="buttons">
+    if party is some(linked) {
+      <button class="primary" on.click={keep(linked)}>"Keep this party"</button>
+    }
     <button class="second" on.click={sharing.leave_linked_party()}>"Show my party"</button>
   </p>
+  <dialog.ConfirmDialog/>
 }
 
 view PartyReading(almanac: Almanac, party: Party, on.cite: Int, on.pair: (Guest, Guest)) {
