@@ -5,7 +5,7 @@ import ./faces { Portrait }
 import ./wheel { point_at }
 
 // Distances from the middle, in percent of the picture's width.
-const table_radius = 29.0
+const table_radius = 28.0
 const seat_radius = 39.5
 
 // `moons` has those between each seat and the next.
@@ -30,7 +30,7 @@ pub view RoundTable(seated: List<Sketch>, moons: List<Int>) {
         >
           <path class="edge" d={arc(F64(seat) * @share, F64(seat + 1) * @share)}/>
           for i in 0..5 {
-            (x, y) = point_at((F64(seat) + 0.5) * @share, 24.8 - 3.6 * F64(i))
+            (x, y) = point_at((F64(seat) + 0.5) * @share, 24.0 - 3.5 * F64(i))
             <circle class="moon" class.full={i < count} cx={x} cy={y} r={1.45 - 0.08 * F64(i)}/>
           }
         </g>

@@ -177,7 +177,7 @@ test "a link to a party opens with its chapter in sight" {
     tab.visit(link)
     expect_chapter_in_sight(tab, height)
     expect tab.bounding_box(css(".round-table")).y < F64(height)
-    tab.focus("Copy a link to this party")
+    tab.focus(css(".pairs li:last-child button"))
   }
 
   tab.visit("{link}&guest=Di")

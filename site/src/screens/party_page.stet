@@ -24,9 +24,6 @@ pub view PartyPage(almanac: Almanac, party: Party?, on.cite: Int, on.pair: (Gues
       on.cite={on.cite(value)}
       on.pair={on.pair(value)}
     />
-    <p class="buttons">
-      <button class="primary" on.click={sharing.share_party(shown)}>"Copy a link to this party"</button>
-    </p>
   }
 }
 
@@ -72,6 +69,9 @@ view PartyReading(almanac: Almanac, party: Party, on.cite: Int, on.pair: (Guest,
   live chart = Chart(almanac, party)
 
   if party.guests.size >= 3 { <Seats sketches={@sketches} chart={@chart}/> }
+  <p class="buttons">
+    <button class="primary" on.click={sharing.share_party(party)}>"Copy a link to this party"</button>
+  </p>
   <section class="part">
     <h2>"The guests"</h2>
     for sketch in @sketches key sketch.guest.name {
