@@ -16,7 +16,7 @@ const config = site.Config { base: "./" }
 
 // Wherever the page replaces the saved party, it has found no guests there, or has been told yes.
 claim before guest_list.replace_with(_) {
-  last guest_list.has_guests returned false or last dialog.confirm returned true
+  guest_list.has_guests returned false or dialog.confirm returned true
 }
 
 view Page() {

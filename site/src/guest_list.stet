@@ -1,5 +1,6 @@
 // The one party that this browser keeps, for all races.
 import storage
+import widgets/dialog
 import ./rules/party { Guest, Party, Refusal }
 import ./rules/person { Person }
 
@@ -16,14 +17,27 @@ pub fn correct(seen: Guest, typed: Person) fails Refusal {
 
 pub fn remove(name: Str) { @saved.change(party => party.remove(name)) }
 
+// Makes another party mine. Returns false if that's declined, or the browser wouldn't save it.
+pub fn keep(party: Party) -> Bool {
+  if has_guests() {
+    is_sure = await dialog.confirm(
+      "Replace your party?",
+      detail: "The guests that you have now will be removed.",
+      accept: "Replace my party",
+      is_destructive: true,
+    )
+
+    if not is_sure { return false }
+  }
+
+  replace_with(party)
+  not @saved.has_failed
+}
+
 // This reads what's saved, in case another tab's guest hasn't been heard of yet.
-pub fn has_guests() -> Bool {
+fn has_guests() -> Bool {
   @saved.read_again()
   not @saved.value.guests.is_empty()
 }
 
-// Returns false if the browser wouldn't save it.
-pub fn replace_with(party: Party) -> Bool {
-  @saved.set(party)
-  not @saved.has_failed
-}
+fn replace_with(party: Party) { @saved.set(party) }

@@ -1,6 +1,6 @@
 // The moons of every pair in a party.
 import ./almanac { Almanac }
-import ./party { Party, most_guests }
+import ./party { Guest, Party, most_guests }
 import ./person { pair_of }
 import ./verdicts
 
@@ -13,18 +13,22 @@ pub data Chart { moons: List<List<Moons>> }
 pub fn Chart.new(almanac: Almanac, party: Party) -> Chart {
   claim result.moons.size == party.guests.size
 
-  // They're the moons that "Read for two" gives.
   claim every i, one in party.guests {
-    every j, another in party.guests {
-      pair_of(almanac, one.person(), another.person()) is some(pair)
-        and result.moons[i][j] == pair.verdict.bond.harmony
-    }
+    every j, another in party.guests { result.moons[i][j] == moons_of(almanac, one, another) }
   }
 
-  animals = party.guests.map(guest => almanac.cycle.animal_of(guest.year))
   Chart {
-    moons: animals.map(
-      one => animals.map(another => Moons(verdicts.verdict(almanac, one, another).bond.harmony))
-    ),
+    moons: party.guests.map(one => party.guests.map(another => moons_of(almanac, one, another))),
   }
+}
+
+fn moons_of(almanac: Almanac, one: Guest, another: Guest) -> Moons {
+  claim never panics
+
+  // They're the moons that "Read for two" gives.
+  claim pair_of(almanac, one.person(), another.person()) is some(pair)
+    and result == pair.verdict.bond.harmony
+
+  (first, second) = (almanac.cycle.animal_of(one.year), almanac.cycle.animal_of(another.year))
+  Moons(verdicts.verdict(almanac, first, second).bond.harmony)
 }

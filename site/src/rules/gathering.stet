@@ -40,7 +40,14 @@ pub fn sketches(almanac: Almanac, party: Party) -> List<Sketch> {
   }
 
   var found = List<Sketch>()
-  for guest in party.guests {
+  for at, guest in party.guests {
+    invariant found.size == at
+    invariant every place, sketch in found {
+      sketch.guest == party.guests[place]
+        and sketch.animal == almanac.cycle.animal_of(sketch.guest.year)
+        and is_freshest(sketch.known_for, traits.character(almanac, sketch.animal), found[..place])
+    }
+
     animal = almanac.cycle.animal_of(guest.year)
     known_for = freshest(traits.character(almanac, animal), found)
     found.push(Sketch { guest, animal, known_for })

@@ -11,7 +11,11 @@ pub data Guest { name: Text, year: Year }
 pub Guest is Json
 
 // The guest as they would be typed into a form.
-pub fn Guest.person(self) -> Person { Person { name: @name, year: "{@year}" } }
+pub fn Guest.person(self) -> Person {
+  claim result.name == @name and parse_year(result.year) == @year
+
+  Person { name: @name, year: "{@year}" }
+}
 
 pub type Refusal = full | no_name | long_name | name_taken | bad_year | gone
 

@@ -41,17 +41,14 @@ view LinkNotice(party: Party?) {
   action keep(linked: Party) {
     skip if running
 
-    if guest_list.has_guests() {
-      is_sure = await dialog.confirm("Replace your party?", detail: "The guests that you have now will be removed.", accept: "Replace my party", is_destructive: true)
-      if not is_sure { return }
-    }
-
     // If it couldn't be saved, the link stays, so that a reload still has these guests.
-    if guest_list.replace_with(linked) { sharing.leave_linked_party() }
+    if await guest_list.keep(linked) { sharing.leave_linked_party() }
   }
 
   if party is none {
-    <p class="notice" role="alert">"This link’s party is damaged, so it can’t be shown. Ask for the link again."</p>
+    <p class="notice" role="alert">
+      "This link’s party is damaged, so it can’t be shown. Ask for the link again."
+    </p>
   } else {
     <p class="notice">"This party came by link. Your own hasn’t been changed."</p>
   }
@@ -70,7 +67,9 @@ view PartyReading(almanac: Almanac, party: Party, on.cite: Int, on.pair: (Guest,
 
   if party.guests.size >= 3 { <Seats sketches={@sketches} chart={@chart}/> }
   <p class="buttons">
-    <button class="primary" on.click={sharing.share_party(party)}>"Copy a link to this party"</button>
+    <button class="primary" on.click={sharing.share_party(party)}>
+      "Copy a link to this party"
+    </button>
   </p>
   <section class="part">
     <h2>"The guests"</h2>
