@@ -66,6 +66,7 @@ pub fn seat(chart: Chart) -> List<Int> {
   // This looks for the highest floor that a seating can keep all of its neighbors to.
   var floor = 5
   loop {
+    // Every higher floor has been tried.
     invariant 1 <= floor <= 5 and is_out_of_reach(chart, floor + 1)
     decreases floor
 
@@ -113,6 +114,7 @@ fn best_run(chart: Chart, floor: Int) -> Run {
   everyone = all_but_the_first(chart)
   var best = List<List<Run>>()
   for waiting in 0..everyone + 1 {
+    // Taking a guest out of a set makes a smaller number, whose row is already here.
     invariant best.size == waiting and are_best(chart, floor, best)
 
     row = List.filled_by(chart.moons.size, last => best_after(chart, floor, best, waiting, last))
@@ -129,9 +131,7 @@ fn best_after(chart: Chart, floor: Int, best: [List<Run>], waiting: Waiting, las
   claim is_best(chart, floor, waiting, last, result)
 
   if waiting == 0 {
-    run = Run { guests: [], worth: worth(chart, floor, last, 0) }
-    proof nobody_is_waiting(chart, floor, last, run)
-    return run
+    return Run { guests: [], worth: worth(chart, floor, last, 0) }
   }
 
   // Of several who would do as well, the earliest is kept.
@@ -151,7 +151,6 @@ fn best_after(chart: Chart, floor: Int, best: [List<Run>], waiting: Waiting, las
     }
 
     if not is_in(waiting, guest) { continue }
-    proof taking_a_guest_out(waiting, guest)
     proof a_run_is_small(
       chart,
       floor,
@@ -164,14 +163,6 @@ fn best_after(chart: Chart, floor: Int, best: [List<Run>], waiting: Waiting, las
   }
 
   proof someone_is_waiting(chart, waiting)
-  proof taking_a_guest_out(waiting, next)
-  proof a_run_is_small(
-    chart,
-    floor,
-    without(waiting, next),
-    next,
-    best[without(waiting, next)][next],
-  )
   run = Run { guests: [next] + best[without(waiting, next)][next].guests, worth: most }
   proof the_best_step_makes_the_best_run(chart, floor, best, waiting, last, next, run)
   run

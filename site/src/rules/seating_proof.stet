@@ -71,11 +71,6 @@ proof fn someone_is_waiting(chart: Chart, set: Waiting) {
   claim any guest in 1..chart.moons.size { is_in(set, guest) }
 }
 
-proof fn everyone_is_waiting(chart: Chart) {
-  require chart.moons.size >= 1
-  claim every guest in 1..chart.moons.size { is_in(all_but_the_first(chart), guest) }
-}
-
 proof fn along_is_each_pair(chart: Chart, last: Int, guests: [Int]) {
   claim every at in 0..=guests.size {
     along(chart, last, guests)[at] == moons_of(
@@ -112,7 +107,6 @@ proof fn a_run_is_small(chart: Chart, floor: Int, waiting: Waiting, last: Int, r
   require is_best(chart, floor, waiting, last, run)
   claim run.guests.size <= 11 and -1200 <= run.worth <= 60
 
-  unfold is_best(chart, floor, waiting, last, run)
   few_can_wait(chart, run.guests, waiting)
   along_is_each_pair(chart, last, run.guests)
   what_moons_are_worth(along(chart, last, run.guests), floor)
@@ -128,22 +122,6 @@ proof fn no_rival_beats_the_best(
 ) {
   require is_best(chart, floor, waiting, last, run) and fills(chart, rival, waiting)
   claim not beats(chart, floor, last, rival, run)
-
-  unfold is_best(chart, floor, waiting, last, run)
-}
-
-proof fn nobody_is_waiting(chart: Chart, floor: Int, last: Int, run: Run) {
-  require run.guests.is_empty() and run.worth == counted(moons_of(chart, last, 0), floor)
-  claim is_best(chart, floor, 0, last, run)
-
-  prove every guest in 1..12 { not is_in(0, guest) }
-  prove every rival: List<Int> {
-    if fills(chart, rival, 0) { rival.is_empty() }
-  } by {
-    prove rival.size > 0 and rival.has(rival[0])
-  }
-
-  unfold is_best(chart, floor, 0, last, run)
 }
 
 // A run is its first guest, and then a run of the others.
@@ -153,9 +131,6 @@ proof fn one_step(chart: Chart, floor: Int, waiting: Waiting, last: Int, guests:
   claim worth_of(along(chart, last, guests), floor)
     == counted(moons_of(chart, last, guests[0]), floor)
       + worth_of(along(chart, guests[0], guests[1..]), floor)
-
-  taking_a_guest_out(waiting, guests[0])
-  prove guests == [guests[0]] + guests[1..]
 }
 
 proof fn the_first_guest_settles_a_tie(one: [Int], another: [Int]) {
@@ -203,13 +178,10 @@ proof fn no_rival_beats_the_best_step(
   prove rival.has(next)
 
   first = rival[0]
-  prove rival.has(first)
   rest = without(waiting, first)
   taking_a_guest_out(waiting, first)
-  one_step(chart, floor, waiting, last, rival)
   no_rival_beats_the_best(chart, floor, rest, first, best[rest][first], rival[1..])
   prove run.guests[1..] == best[without(waiting, next)][next].guests
-  if comes_first(rival, run.guests) { the_first_guest_settles_a_tie(rival, run.guests) }
 }
 
 proof fn the_best_step_makes_the_best_run(
@@ -229,15 +201,12 @@ proof fn the_best_step_makes_the_best_run(
 
   rest = without(waiting, next)
   unfold is_best(chart, floor, rest, next, best[rest][next])
-  prove run.guests[1..] == best[rest][next].guests
   one_step(chart, floor, waiting, last, run.guests)
   prove every rival: List<Int> {
     if fills(chart, rival, waiting) { not beats(chart, floor, last, rival, run) }
   } by {
     no_rival_beats_the_best_step(chart, floor, best, waiting, last, next, run, rival)
   }
-
-  unfold is_best(chart, floor, waiting, last, run)
 }
 
 spec fn worst(chart: Chart, seats: [Int]) -> Int { ring(chart, seats).min() else 0 }
@@ -254,11 +223,8 @@ proof fn a_seating_is_a_run(chart: Chart, seats: [Int]) {
   require chart.moons.size >= 3 and seats.first() == 0
   claim is_seating(chart, seats) == fills(chart, seats[1..], all_but_the_first(chart))
 
-  everyone_is_waiting(chart)
-  prove seats == [0] + seats[1..]
   if fills(chart, seats[1..], all_but_the_first(chart)) {
     pigeonhole_in_range(seats[1..], guest => guest, 1, chart.moons.size)
-    prove every guest in 0..chart.moons.size { seats.has(guest) }
     pigeonhole(range_list(0, chart.moons.size), guest => guest, seats)
   }
 }
@@ -276,7 +242,6 @@ proof fn what_a_seating_is_worth(chart: Chart, floor: Int, seats: [Int]) {
 
   along_is_each_pair(chart, 0, seats[1..])
   prove along(chart, 0, seats[1..]) == ring(chart, seats)
-  prove every count in ring(chart, seats) { 1 <= count <= 5 }
   what_moons_are_worth(ring(chart, seats), floor)
 }
 
@@ -293,8 +258,6 @@ proof fn no_seating_beats_a_best_run(chart: Chart, floor: Int, run: Run, rival: 
 
   seats = [0] + run.guests
   prove seats[1..] == run.guests
-  unfold is_best(chart, floor, all_but_the_first(chart), 0, run)
-  a_seating_is_a_run(chart, seats)
   a_seating_is_a_run(chart, rival)
   what_a_seating_is_worth(chart, floor, seats)
   what_a_seating_is_worth(chart, floor, rival)
@@ -316,8 +279,6 @@ proof fn a_best_run_settles_its_floor(chart: Chart, floor: Int, run: Run) {
     floor > 1 and is_out_of_reach(chart, floor)
   }
 
-  prove seats[1..] == run.guests
-  unfold is_best(chart, floor, all_but_the_first(chart), 0, run)
   a_seating_is_a_run(chart, seats)
   what_a_seating_is_worth(chart, floor, seats)
   prove every rival: List<Int> {
