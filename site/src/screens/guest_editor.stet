@@ -2,7 +2,7 @@
 import icons { Icon }
 import widgets/dialog
 import ../guest_list
-import ../rules/party { Guest, Refusal }
+import ../rules/party { Guest, Party, Refusal }
 import ../rules/person { Person }
 import ../words/parties
 
@@ -40,9 +40,12 @@ view AddForm() {
   var typed = Person {}
   var refusal: Refusal? = none
 
+  // A refusal may not be true of a party that has changed since, as when room has been made.
+  var refused_by = Party()
+
   fn add() {
     guest_list.add(@typed) catch e {
-      @refusal = e
+      (@refusal, @refused_by) = (e, guest_list.mine)
       return
     }
 
@@ -50,17 +53,10 @@ view AddForm() {
     Window.focus("new-guest")
   }
 
-  // A refusal may not be true of a party that has changed, as when room has been made.
-  task forget_refusal {
-    restart on guest_list.mine
-
-    @refusal = none
-  }
-
   <form on.submit={add()}>
     <GuestFields typed={edit @typed} whose="New guest’s" id="new-guest"/>
     <button class="primary">"Add guest"</button>
-    <Reason refusal={@refusal}/>
+    if @refused_by == guest_list.mine { <Reason refusal={@refusal}/> }
   </form>
 }
 

@@ -105,3 +105,11 @@ test "a saved party that breaks the rules isn't shown, and a race can still be r
   tab.click("Race as the Otter")
   expect tab.count(css(".stage")) == 1
 }
+
+test "a name that another tab has only just taken is refused, with the reason" {
+  tab = tab_with(["Ana 1990"])
+  tab.store(:local, "party", `{"guests": [{"name": "Bo", "year": 1989}]}`, is_heard: false)
+  add(tab, ["Bo 1994"])
+  expect tab.texts(role(:alert)) == ["Another guest already has that name."]
+  expect listed(tab) == ["Bo 1989"]
+}

@@ -183,3 +183,11 @@ test "a link to a party opens with its chapter in sight" {
   tab.visit("{link}&guest=Di")
   expect_chapter_in_sight(tab, height)
 }
+
+test "pressing things at random in a party breaks nothing" {
+  set_time_limit(120s)
+  tab = open_tab("{fox}#guest=Ana-1990&guest=Bo-1989&guest=Cy-1994&guest=Di-1993")
+  if each(false, true) { tab.click("Keep this party") }
+  tab.run_random_steps(40)
+  expect tab.count(css("main")) == 1
+}
