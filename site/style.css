@@ -31,6 +31,9 @@ button.primary:hover { background: #ffdb8a; }
 /* A notice may hold a whole link. */
 .toast > span { max-height: 40dvh; overflow-y: auto; overflow-wrap: anywhere; }
 
+/* A tooltip may hold a name of thirty letters. */
+[role="tooltip"] { overflow-wrap: anywhere; }
+
 .portrait { flex: none; width: var(--portrait, 2.4rem); height: auto; aspect-ratio: 1; }
 .medallion { display: inline-grid; flex: none; padding: 0.6rem; border-radius: 50%; background: var(--dusk); box-shadow: inset 0 0 0 3px var(--dusk), inset 0 0 0 4px var(--gold); --portrait: 4.2rem; }
 

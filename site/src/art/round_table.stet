@@ -1,4 +1,5 @@
 // The party at a round table. Each ray of moons points between the two neighbors that it's about.
+import widgets/tooltips
 import ../rules/gathering { Sketch }
 import ../words/parties
 import ./faces { Portrait }
@@ -43,13 +44,14 @@ pub view RoundTable(seated: List<Sketch>, moons: List<Int>) {
     <ol aria-label="Seats, clockwise from the top">
       for seat, sketch in seated key sketch.guest.name {
         (x, y) = point_at(F64(seat) * @share, seat_radius)
-        <li class="seat" title={sketch.guest.name} style.left="{x}%" style.top="{y}%">
+        <li class="seat" data-tip={sketch.guest.name} style.left="{x}%" style.top="{y}%">
           <Portrait animal={sketch.animal}/>
           <bdi>{sketch.guest.name}</bdi>
         </li>
       }
     </ol>
   </div>
+  <tooltips.Tooltips/>
 }
 
 // The table's edge, from one fraction of a turn to another.

@@ -70,7 +70,7 @@ test "any guest's name comes back exactly, and is never before the #" {
   expect link.cut('#').0 == fox and not link.contains(":~:")
   tab = open_tab(link)
   for i, name in names {
-    expect tab.attribute(css(".seat:nth-child({i + 1})"), "title") == name
+    expect tab.attribute(css(".seat:nth-child({i + 1})"), "data-tip") == name
   }
 }
 

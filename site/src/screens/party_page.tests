@@ -1,4 +1,4 @@
-import test_tabs { BrowserTab, css, role }
+import test_tabs { BrowserTab, css, role, wait }
 import ./known_party { add, correct, fox_with, listed, open_party, seats, six, sketched, twelve }
 import ./known_race
 
@@ -204,4 +204,17 @@ test "a party of any size fits a phone, and no name covers a face or another nam
 
   tab.visit("/")
   expect not tab.overflows_horizontally(css("html"))
+}
+
+test "a name that's shortened at the table is given whole under the pointer" {
+  name = "W".repeat(30)
+  tab = fox_with(["{name} 1990"] + six[1..3])
+
+  // A scroll puts a tooltip away, so this window is tall enough to need none.
+  tab.resize(390, 1800)
+  tab.hover(css(".seat:first-child"))
+  wait(1s)
+  tip = tab.bounding_box(role(:tooltip))
+  expect tab.texts(role(:tooltip)) == [name] and tip.x >= 0.0 and tip.x + tip.width <= 390.0
+  expect not tab.overflows_horizontally(role(:tooltip))
 }
