@@ -5,7 +5,7 @@ Run an animal race across a river, and read the zodiac that it makes for your fr
 Choose one of twelve animals. In each of six stretches of water, choose whom to ride, help or abandon. The other eleven do the same, and they remember how they were treated. The finishing order sets a cycle of years, and each animal's conduct becomes the character of its year. Then give the almanac two birth years, and it says how those people will get along. Press any verse that it cites to see that moment of the race again. Or enter a whole party once, and every race reads them all and says who sits where.
 
     stet run --watch    # serves it at http://127.0.0.1:8080
-    stet test --scripts # runs the tests, and checks the built site's colors
+    stet test --scripts # runs the tests, and checks the built site's colors and speed
     stet prove          # proves the claims
     stet release        # writes the site to site/dist, which works in any folder
 
@@ -52,7 +52,7 @@ It's written in Stet, whose pages are experimental. It needs Node 22.15 or later
 
 ### Proved
 
-These hold for every call that returns. Working out a character, a verdict, a pair's reading or the wheel's threads is also proved never to panic.
+These hold for every call that returns. Working out a character, a verdict, a pair's reading, the wheel's threads or a seating of three to twelve is also proved never to panic.
 
 - **Each animal owns exactly one year in any twelve.** Two years have the same animal if they're a multiple of twelve apart, and not otherwise. The years follow the order of landing, in which nobody comes before an animal that got further, a rider follows its carrier, and other ties don't go to the heavier swimmer.
 - **No animal carries more than it can bear,** at any moment, and nobody rides a rider.
@@ -66,6 +66,10 @@ These hold for every call that returns. Working out a character, a verdict, a pa
 - **Each person gets their own animal's part,** and the verdict is the same whichever year is typed first. Any two years from 1000 to 9999 get one.
 - **Moons and threads follow how a pair parted.** Two whose last deed was a betrayal get one or two moons and a bitter thread. Two whose last deed was a kindness get a warm thread and four moons, or five if each helped the other and neither did a wrong. Two that never met get from two to four moons, and no thread.
 - **An unfinished race never pushes a finished one off your list.** The newest twelve of each kind are kept, in their order. Telling which races are finished, saving the list and how the two kinds are mixed in it are only tested.
+- **A party has twelve guests at most, and no two have the same name.** Each name has one to thirty characters. A guest who fits those rules and has a birth year is always taken, and goes last. A refusal changes nothing, and a correction or a removal leaves every other guest as they were, in the same order. A list of people, as from a link, makes a party only if every one of them would be taken.
+- **Every guest has exactly one seat, and no other seating is better.** The first guest is at the top. No seating has a better worst pair, or as good a one and more moons in all, or ties on both and has an earlier guest at the first seat where they differ. The search always ends.
+- **A guest's animal and a pair's moons are those of "Read for two",** and a guest's trait is one that their animal earned in this race. It's the first of that animal's traits that no earlier guest got, or its first if none is left. That the first is the strongest is only tested.
+- **"Keep this party" replaces yours only after it has looked and found no guests, or you've said yes.** The looking itself is only tested.
 
 site/src/rules/evidence.stet says what counts as grounds for each of these. The proofs can't tell whether those grounds are the right ones.
 
@@ -84,18 +88,20 @@ The proofs stop at the values that the rules give. None says what a sentence mea
 - **The year of the race,** which is read from the clock and kept in the link.
 - **The course of a race.** What the river permits apart from weight, what each deed gains, where animals are caught, that there are six stretches, which rivals get a turn, and that the lots which rivals draw follow their urges.
 - **Choices among true things.** Which trait is named first, which third is chosen when several would do, which deeds are offered first, and the exact moons within the ranges above.
+- **The party on the page.** That the chapter shows the guests, seats and moons that the rules gave is read back from the parties in the tests, and so is the reason for each refusal. Also that the party is saved, and that two tabs keep each other's changes. A browser has no lock on its storage, so two saves within a few milliseconds could still lose one. That no name covers a face or another name is measured in Chromium for three to twelve guests, at 360 and 390 wide. site/test/full_party.mjs times the chapter and typing, with twelve.
+- **A party's link.** That its names come back exactly, that it opens in sight, and that opening it never changes your saved party.
 - **Links and saved races.** That names stay after the `#` and come back exactly, that old links open, and that a reading opens in sight. Also showing a link that the browser won't copy, and refusing a year that's mistyped.
 
 ## The code
 
 | In site/src | |
 |-|-|
-| rules/ | The race and the almanac, with no vars or views. Start with river.stet and race.stet. |
-| words/ | The verses, horoscopes and readings. |
-| art/ | The faces, the river and the wheel, all in SVG. |
+| rules/ | The race and the almanac, with no vars or views. Start with river.stet and race.stet, or for the party with party.stet and seating.stet. |
+| words/ | The verses, horoscopes and readings, and what's said of a party. |
+| art/ | The faces, the river, the wheel and the round table, all in SVG. |
 | screens/ | The near bank, the crossing and the almanac. |
-| address.stet, sharing.stet, shelf.stet | The race in the address, links for friends, and the saved races. |
+| address.stet, sharing.stet, shelf.stet, guest_list.stet | The race in the address, links for friends, the saved races and the saved party. |
 
 A link holds only a seed and the player's moves, so any change to the animals, the river or the rivals' instincts changes what old links show. The page tests pin two whole races, and will fail if that happens.
 
-The page uses Stet's look, tabs, dialog, toasts and icons. It leaves out data_table, since it has no table, and tooltips, since a swimmer's name tag has to move with the swimmer and also shows while its verse is told.
+The page uses Stet's look, tabs, dialog, toasts, tooltips and icons. It leaves out data_table, since the guests and the pairs are short lists in a fixed order, with no columns to sort, and combobox's chips, since a guest has two fields and isn't picked from a list. A swimmer's name tag isn't a tooltip, since it has to move with the swimmer and also shows while its verse is told.
