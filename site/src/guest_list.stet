@@ -15,7 +15,7 @@ pub fn correct(seen: Guest, typed: Person) fails Refusal {
   @saved.change(party => party.correct(seen, typed))
 }
 
-pub fn remove(name: Str) { @saved.change(party => party.remove(name)) }
+pub fn remove(name: Str) { _ = @saved.change(party => party.remove(name)) }
 
 // Makes another party mine. Returns false if that's declined, or the browser wouldn't save it.
 pub fn keep(party: Party) -> Bool {

@@ -102,10 +102,47 @@ pub fn Party.correct(edit self, seen: Guest, typed: Person) fails Refusal {
   @guests[place] = Guest { name: guest.name, year }
 }
 
-pub fn Party.remove(edit self, name: Str) {
-  claim @guests == (old @guests).filter(guest => guest.name != name)
+// A guest as they were when they were removed, and how many guests were before them.
+pub type Removal { pub readonly guest: Guest, pub readonly place: Size }
+  claim not @guest.name.is_empty() and unicode.grapheme_count(@guest.name) <= longest_name
 
+// This is none if nobody has that name, as when another tab has removed them already.
+pub fn Party.remove(edit self, name: Str) -> Removal? {
+  spec earlier = old @guests
+  claim @guests == earlier.filter(guest => guest.name != name)
+  claim (result is none) == every guest in earlier { guest.name != name }
+  claim if result is some(removal) {
+    removal.guest.name == name and earlier.get(removal.place) == removal.guest
+  }
+
+  place = try @guests.find_where(guest => guest.name == name)
+  removal = Removal { guest: @guests[place], place }
   @guests.retain(guest => guest.name != name)
+  removal
+}
+
+// Why a removed guest can't come back.
+pub type Obstacle = name_taken | full
+
+// The party may have changed in any way since the removal.
+pub fn Party.bring_back(edit self, removal: Removal) fails Obstacle {
+  spec earlier = old @guests
+  spec is_new = every guest in earlier { guest.name != removal.guest.name }
+  spec place_now = if earlier.size < removal.place { earlier.size } else { removal.place }
+  claim succeeds == (earlier.size < 12 and is_new)
+  claim if fails { @guests == earlier }
+  claim if succeeds {
+    @guests == earlier[..place_now] + [removal.guest] + earlier[place_now..]
+  }
+
+  // Nobody else is changed, lost or put out of order.
+  claim if succeeds {
+    @guests.filter(guest => guest.name != removal.guest.name) == earlier
+  }
+
+  if @guests.any(other => other.name == removal.guest.name) { fail Obstacle.name_taken }
+  if @guests.size == most_guests { fail Obstacle.full }
+  @guests.insert(min(removal.place, @guests.size), removal.guest)
 }
 
 // The party that typing these people in turn would make. It's none if any would be refused.

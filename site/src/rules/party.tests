@@ -54,7 +54,7 @@ test "a correction keeps the guest's place, and what was changed elsewhere meanw
   bo = three().guests[1]
   party.correct(bo, typed("Bo", "2001"))
   expect listed(party) == "Ana 1990, Bo 2001, Cy 1994"
-  party.remove("Ana")
+  _ = party.remove("Ana")
   party.correct(bo, typed("Bob", "1989"))
   expect listed(party) == "Bob 2001, Cy 1994"
   expect party.correct(bo, typed("Bo", "1977")) fails Refusal.gone
@@ -64,4 +64,51 @@ test "a list of people makes a party only if each of them would be taken" {
   people = three().guests.map(guest => guest.person())
   expect party_of(people) == three()
   expect party_of(people + [typed("Bo ", "2001")]) is none
+}
+
+fn take_out(edit party: Party, name: Str) -> Removal {
+  party.remove(name) else panic("{name} is a guest")
+}
+
+test "removals that are undone latest first give the same party, whoever went first" {
+  var party = three(), removals = List<Removal>()
+  for _ in 0..3 {
+    guest = copy party.guests[each(0..party.guests.size)]
+    removals.push(take_out(edit party, guest.name))
+  }
+
+  expect party.remove("Ana") is none
+  for removal in removals.reversed() { party.bring_back(removal) }
+  expect party == three()
+}
+
+test "a guest comes back after as many as were before them, or last if there are fewer" {
+  (leaving, expected) = each(
+    ("Ana", "Bo 1989, Di 1993, Cy 1994, Ed 1988"),
+    ("Ana Di", "Bo 1989, Ed 1988, Cy 1994"),
+    ("Ana Bo Di", "Ed 1988, Cy 1994"),
+    ("Ana Bo Di Ed", "Cy 1994"),
+  )
+
+  var party = three()
+  cy = take_out(edit party, "Cy")
+  party.add(typed("Di", "1993"))
+  party.add(typed("Ed", "1988"))
+  for name in leaving.split(' ') { _ = party.remove(name) }
+  party.bring_back(cy)
+  expect listed(party) == expected
+}
+
+test "a guest doesn't come back to a full table, or beside another with their name" {
+  var party = three()
+  bo = take_out(edit party, "Bo")
+  for i in 0..10 { party.add(typed("Guest {i}", "1990")) }
+  expect party.bring_back(bo) fails Obstacle.full
+  party.correct(copy party.guests[11], typed("Bo", "2001"))
+  expect party.bring_back(bo) fails Obstacle.name_taken
+  _ = party.remove("Ana")
+  expect party.bring_back(bo) fails Obstacle.name_taken
+  party.correct(copy party.guests[10], typed("bo", "2001"))
+  party.bring_back(bo)
+  expect party.guests.size == 12 and party.guests[1] == three().guests[1]
 }
