@@ -1,12 +1,17 @@
 // The one party that this browser keeps, for all races.
 import storage
 import widgets/dialog
-import ./rules/party { Guest, Party, Refusal }
+import ./rules/party { Guest, Obstacle, Party, Refusal, Removal }
 import ./rules/person { Person }
 
 live saved = storage.slot("party", Party())
 
 pub live mine = @saved.value
+
+// The removals that can be undone, oldest first. They aren't saved, so they belong to this tab.
+var removals: List<Removal> = []
+
+pub live latest_removal: Removal? = @removals.last()
 
 // Each change is made to the party as it's saved now, which may be by another tab.
 pub fn add(typed: Person) fails Refusal { @saved.change(party => party.add(typed)) }
@@ -15,7 +20,16 @@ pub fn correct(seen: Guest, typed: Person) fails Refusal {
   @saved.change(party => party.correct(seen, typed))
 }
 
-pub fn remove(name: Str) { _ = @saved.change(party => party.remove(name)) }
+pub fn remove(name: Str) {
+  if @saved.change(party => party.remove(name)) is some(removal) { @removals.push(removal) }
+}
+
+// A removal whose undoing is refused is still on offer.
+pub fn undo() fails Obstacle {
+  removal = @latest_removal else return
+  @saved.change(party => party.bring_back(removal))
+  _ = @removals.pop()
+}
 
 // Makes another party mine. Returns false if that's declined, or the browser wouldn't save it.
 pub fn keep(party: Party) -> Bool {

@@ -8,6 +8,11 @@
 .guests button { display: grid; flex: none; place-content: center; width: 1.8rem; height: 2rem; border-radius: 1rem; color: var(--haze); font-size: 0.85rem; }
 .guests button:hover { background: var(--edge); color: inherit; }
 
+.undo-offer { display: flex; flex-wrap: wrap; align-items: start; gap: 0.3rem 0.5rem; max-width: 30rem; margin: 0 auto 0.8rem; padding: 0.3rem 0.3rem 0.3rem 0.8rem; border: 1px dashed var(--edge); border-radius: 1rem; scroll-margin-block: 0.8rem; }
+.undo-offer p { margin: 0; }
+.undo-offer .who { flex: 1; align-self: center; }
+.undo-offer .refusal { width: 100%; }
+
 form { display: grid; grid-template-columns: minmax(0, 1fr) 6rem auto; gap: 0.5rem; max-width: 30rem; margin: 0 auto; }
 form > * { align-self: end; margin: 0; }
 label { gap: 0.1rem; min-width: 0; color: var(--haze); font-size: 0.8rem; font-weight: 400; }

@@ -2,14 +2,23 @@
 import icons { Icon }
 import widgets/dialog
 import ../guest_list
-import ../rules/party { Guest, Party, Refusal }
+import ../rules/party { Guest, Obstacle, Party, Refusal, Removal }
 import ../rules/person { Person }
 import ../words/parties
 
 pub view GuestEditor() {
   var correcting: Guest? = none
 
+  fn remove(name: Str) {
+    guest_list.remove(name)
+    Window.scroll_into_view("undo-offer")
+  }
+
   <div class="guest-editor" tabindex="-1">
+    // This is over the list, so that "Undo" stays under the pointer as the guests come back.
+    <div aria-live="polite">
+      if guest_list.latest_removal is some(removal) { <UndoOffer removal={removal}/> }
+    </div>
     if not guest_list.mine.guests.is_empty() {
       <ol class="guests" aria-label="Guests">
         for guest in guest_list.mine.guests key guest.name {
@@ -18,11 +27,7 @@ pub view GuestEditor() {
             <button class="plain" aria-label="Correct {guest.name}" on.click={@correcting = guest}>
               <Icon name={icons.pencil}/>
             </button>
-            <button
-              class="plain"
-              aria-label="Remove {guest.name}"
-              on.click={guest_list.remove(guest.name)}
-            >
+            <button class="plain" aria-label="Remove {guest.name}" on.click={remove(guest.name)}>
               <Icon name={icons.x}/>
             </button>
           </li>
@@ -32,6 +37,31 @@ pub view GuestEditor() {
     <AddForm/>
     if @correcting is some(guest) {
       <Correction seen={guest} on.close={@correcting = none}/>
+    }
+  </div>
+}
+
+view UndoOffer(removal: Removal) {
+  var obstacle: Obstacle? = none
+
+  // The reason is only shown while the party and the offer are as they were when it was given.
+  var refused: (Party, Removal)? = none
+
+  fn undo() {
+    guest_list.undo() catch e {
+      (@obstacle, @refused) = (e, (guest_list.mine, removal))
+      Window.scroll_into_view("undo-offer")
+      return
+    }
+
+    @obstacle = none
+  }
+
+  <div id="undo-offer" class="undo-offer">
+    <p class="who">"You removed "<bdi>{removal.guest.name}</bdi>"."</p>
+    <button class="second" on.click={undo()}>"Undo"</button>
+    if @obstacle is some(found) and @refused == (guest_list.mine, removal) {
+      <p class="refusal" role="alert">{parties.reason_not_undone(found)}</p>
     }
   </div>
 }

@@ -1,13 +1,7 @@
 import test_tabs { BrowserTab, css, open_tab, role }
-import ./known_party { add, correct, listed, six, twelve }
+import ./known_party { add, correct, listed, six, tab_with, twelve }
 
 with test_tabs
-
-fn tab_with(guests: [Text]) -> BrowserTab {
-  tab = open_tab("/")
-  add(tab, guests)
-  tab
-}
 
 fn new_guest(tab: BrowserTab) -> Text {
   "{tab.value("New guest’s name")} {tab.value("New guest’s birth year")}"

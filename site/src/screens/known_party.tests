@@ -24,6 +24,21 @@ pub fn correct(tab: BrowserTab, name: Str, field: Str, typed: Str) {
 
 pub fn listed(tab: BrowserTab) -> List<Text> { tab.texts(css(".guests .who")) }
 
+// Adds the guests on the first screen.
+pub fn tab_with(guests: [Text]) -> BrowserTab {
+  tab = open_tab("/")
+  add(tab, guests)
+  tab
+}
+
+// Keeps the guests from a link to the Fox's race, which in Chromium is far quicker than typing.
+pub fn fox_keeping(guests: [Text]) -> BrowserTab {
+  written = guests.map(guest => "guest={guest.replace(" ", "-")}").join("&")
+  tab = open_tab("{known_race.fox_finished}#{written}")
+  tab.click("Keep this party")
+  tab
+}
+
 // Adds the guests on the first screen, and turns to their chapter of the Fox's race.
 pub fn fox_with(guests: [Text], browser: Str = "tab") -> BrowserTab {
   tab = open_tab("/", browser: browser)

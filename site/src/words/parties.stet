@@ -1,5 +1,5 @@
 // What the page says about a party.
-import ../rules/party { Refusal }
+import ../rules/party { Obstacle, Refusal }
 
 pub table reason(refusal: Refusal) -> Str {
   :full       => "The table seats twelve at most. Remove a guest to make room."
@@ -8,6 +8,11 @@ pub table reason(refusal: Refusal) -> Str {
   :name_taken => "Another guest already has that name."
   :bad_year   => "A birth year has four digits, like 1994."
   :gone       => "This guest has been renamed or removed in another tab."
+}
+
+pub table reason_not_undone(obstacle: Obstacle) -> Str {
+  :name_taken => "Another guest has that name now. Correct their name first."
+  :full       => "The table seats twelve at most."
 }
 
 pub fn pair_with_moons(one: Str, another: Str, moons: Int) -> Text {

@@ -1,0 +1,229 @@
+import test_tabs { BrowserTab, css, open_tab, role, wait }
+import ./known_party {
+  add, correct, fox_keeping, fox_with, listed, seats, six, sketched, tab_with, twelve,
+}
+
+with test_tabs
+
+// Whom the line names. It's none if there's no line, and then there's no button either.
+fn offered(tab: BrowserTab) -> Text? {
+  lines = tab.texts(css(".undo-offer .who"))
+  expect tab.count(role(:button, "Undo")) == lines.size
+  line = try lines.first()
+  line.strip_prefix("You removed ")?.strip_suffix(".") else panic("the line says {line}")
+}
+
+test "Undo brings a guest back to their place, trait and seat, however late, and that's saved" {
+  tab = fox_with(six)
+  expect offered(tab) is none
+  tab.click("Remove Di")
+  expect offered(tab) == "Di" and sketched(tab)[3] == "Ed Mouse Loyal"
+  expect tab.texts(css(".total")) == ["19 moons in all"]
+
+  wait(1m)
+  tab.click("Undo")
+  expect listed(tab) == six and sketched(tab)[3..5] == ["Di Otter Loyal", "Ed Mouse Brave"]
+  expect seats(tab) == "Ana 4 Cy 3 Di 3 Bo 4 Ed 4 Flo 5"
+  expect tab.texts(css(".total")) == ["23 moons in all"] and offered(tab) is none
+
+  tab.reload()
+  tab.click(role(:tab, "The party"))
+  expect listed(tab) == six
+}
+
+test "removals are undone latest first, even from no guests at all" {
+  tab = tab_with(six)
+  tab.click("Remove Bo")
+  tab.click("Remove Ed")
+  expect offered(tab) == "Ed"
+  tab.click("Undo")
+  expect listed(tab) == six[..1] + six[2..] and offered(tab) == "Bo"
+  tab.click("Undo")
+  expect listed(tab) == six and offered(tab) is none
+
+  names = ["Ana", "Bo", "Cy", "Di", "Ed", "Flo"]
+  for name in names.reversed() { tab.click("Remove {name}") }
+  for count, name in names {
+    expect listed(tab) == six[..count] and offered(tab) == name
+    tab.click("Undo")
+  }
+
+  expect listed(tab) == six and offered(tab) is none
+}
+
+test "Undo keeps a guest who was added since, and a correction" {
+  tab = fox_with(six)
+  tab.click("Remove Di")
+  add(tab, ["Gus 1991"])
+  correct(tab, "Ed", "name", "Eddie")
+  correct(tab, "Eddie", "birth year", "1987")
+  tab.click("Undo")
+  expect listed(tab) == six[..4] + ["Eddie 1987", "Flo 1986", "Gus 1991"]
+  expect tab.texts(css(".sign"))[4] == "1987 · Year of the Badger"
+  expect tab.texts(css(".seat bdi")).join(" ") == "Ana Bo Flo Eddie Di Gus Cy"
+  expect tab.texts(css(".total")) == ["26 moons in all"]
+}
+
+test "the offer outlasts a race, but not a reload" {
+  tab = tab_with(six)
+  tab.click("Remove Ana")
+  tab.click("Race as the Otter")
+  for _ in 0..6 {
+    tab.click(tab.texts(css(".offer b"))[0])
+    tab.click("Skip ahead")
+  }
+
+  tab.click("Open the almanac")
+  tab.click(role(:tab, "The party"))
+  expect offered(tab) == "Ana"
+  tab.click("Undo")
+  expect listed(tab) == six and tab.texts(css(".seat bdi"))[0] == "Ana"
+
+  tab.click("Remove Ana")
+  tab.reload()
+  tab.click(role(:tab, "The party"))
+  expect listed(tab) == six[1..] and offered(tab) is none
+}
+
+test "the offer outlasts other chapters, and the way back to the first screen" {
+  tab = fox_with(six)
+  tab.click("Remove Cy")
+  for chapter in ["The years", "Read for two", "The race", "The party"] {
+    tab.click(role(:tab, chapter))
+  }
+
+  expect offered(tab) == "Cy"
+  tab.click(each("Run a new race", "The Race That Named Years"))
+  expect offered(tab) == "Cy"
+  tab.back()
+  tab.click(role(:tab, "The party"))
+  expect offered(tab) == "Cy"
+}
+
+test "each tab undoes its own removals, and keeps the other's changes" {
+  (one, another) = (tab_with(six), open_tab("/"))
+  one.click("Remove Flo")
+  expect offered(another) is none
+  another.click("Remove Ana")
+  correct(another, "Bo", "birth year", "2001")
+  expect offered(one) == "Flo" and offered(another) == "Ana"
+  one.click("Undo")
+  expect listed(another) == ["Bo 2001"] + six[2..]
+  another.click("Undo")
+  expect listed(one) == ["Ana 1990", "Bo 2001"] + six[2..]
+}
+
+// Another tab saves these guests, and this one hasn't heard of it yet.
+fn save_unheard(tab: BrowserTab, guests: [(Str, Int)]) {
+  written = guests.map(((name, year)) => "\{\"name\": \"{name}\", \"year\": {year}}")
+  tab.store(:local, "party", "\{\"guests\": [{written.join(", ")}]}", is_heard: false)
+}
+
+test "a removal and its undoing each go by the party as it's saved at that moment" {
+  tab = tab_with(six[..3])
+  save_unheard(tab, [("Bo", 2001), ("Cy", 1994)])
+  tab.click("Remove Bo")
+  save_unheard(tab, [("Cy", 1995), ("Di", 1993)])
+  tab.click("Undo")
+  expect listed(tab) == ["Bo 2001", "Cy 1995", "Di 1993"]
+}
+
+test "there's nothing to undo if another tab removed the guest first" {
+  tab = tab_with(six[..2])
+  save_unheard(tab, [("Ana", 1990)])
+  tab.click("Remove Bo")
+  expect listed(tab) == ["Ana 1990"] and offered(tab) is none
+}
+
+test "Undo is refused while another guest has the name, and the offer stands" {
+  tab = tab_with(six[..3])
+  tab.click("Remove Bo")
+  if each(false, true) {
+    add(tab, ["Bo 2001"])
+  } else {
+    save_unheard(tab, [("Ana", 1990), ("Cy", 1994), ("Bo", 2001)])
+  }
+
+  tab.click("Undo")
+  expect tab.texts(role(:alert)) == ["Another guest has that name now. Correct their name first."]
+  expect listed(tab) == ["Ana 1990", "Cy 1994", "Bo 2001"] and offered(tab) == "Bo"
+  correct(tab, "Bo", "name", "Bob")
+  expect tab.count(role(:alert)) == 0
+  tab.click("Undo")
+  expect listed(tab) == six[..3] + ["Bob 2001"]
+}
+
+test "Undo is refused while the table is full, and the offer stands" {
+  (tab, another) = (tab_with(twelve), open_tab("/"))
+  tab.click("Remove Ana")
+  add(another, ["Max 2000"])
+  tab.click("Undo")
+  expect tab.texts(role(:alert)) == ["The table seats twelve at most."]
+  expect listed(tab) == twelve[1..] + ["Max 2000"] and offered(tab) == "Ana"
+  another.click("Remove Max")
+  tab.click("Undo")
+  expect listed(tab) == twelve and tab.count(role(:alert)) == 0
+}
+
+fn expect_offer_in_sight(tab: BrowserTab, height: F64) {
+  for part in [css(".undo-offer"), css(".undo-offer bdi"), "Undo"] {
+    box = tab.bounding_box(part)
+    expect box.x >= 0.0 and box.x + box.width <= 390.0
+    expect box.y >= 0.0 and box.y + box.height <= height
+  }
+
+  for part in ["html", ".undo-offer"] { expect not tab.overflows_horizontally(css(part)) }
+}
+
+test "on a phone, the offer for a name of thirty letters is in sight, and all of them come back" {
+  set_time_limit(120s)
+  name = "W".repeat(30)
+  tab = fox_keeping(six)
+  if each(false, true) { tab.click("Run a new race") }
+  tab.resize(390, 800)
+  correct(tab, "Bo", "name", name)
+  tab.click("Remove {name}")
+  expect offered(tab) == name
+  expect_offer_in_sight(tab, 800.0)
+  tab.click("Undo")
+  expect listed(tab) == ["Ana 1990", "{name} 1989"] + six[2..]
+}
+
+test "the offer is brought into sight from the far end of a long list" {
+  set_time_limit(120s)
+  tab = fox_keeping(twelve.map(guest => guest.pad_start(35, 'W')))
+  if each(false, true) { tab.click("Run a new race") }
+  tab.resize(390, 400)
+  for _ in 0..2 {
+    tab.press_in(css(".guests li:last-child button:last-child"), "enter")
+    expect_offer_in_sight(tab, 400.0)
+  }
+}
+
+test "a reason is in sight even if the offer was at the foot of the window" {
+  set_time_limit(120s)
+  tab = fox_keeping(six)
+  tab.click("Remove Bo")
+  add(tab, ["Bo 2001"])
+  tab.click("Run a new race")
+  line = tab.bounding_box(css(".undo-offer"))
+  height = (line.y + line.height).to_int_clamped(0, 2000) + 1
+  tab.resize(1280, height)
+  tab.click("Undo")
+  reason = tab.bounding_box(role(:alert))
+  expect reason.y + reason.height <= F64(height)
+}
+
+test "a double click on the last Undo doesn't remove the guest who moves under the pointer" {
+  set_time_limit(120s)
+  guests = six.map(guest => guest.pad_start(35, 'W'))
+  tab = fox_keeping(guests)
+  tab.resize(390, 800)
+  tab.click(css(".guests li:last-child button:last-child"))
+  wait(1s)
+  button = tab.bounding_box("Undo")
+  tab.point_at("Undo", button.width - 12.0, button.height / 2.0)
+  tab.double_click("Undo")
+  expect tab.bounding_box(css(".guests li:first-child button:last-child")).overlaps(button)
+  expect listed(tab) == guests
+}
