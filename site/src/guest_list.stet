@@ -13,6 +13,14 @@ var removals: List<Removal> = []
 
 pub live latest_removal: Removal? = @removals.last()
 
+// How often the party has been replaced. It's saved only so that the other tabs hear of each time.
+live replacements = storage.slot(
+  "party-replacements",
+  0,
+  shows_notice: false,
+  on.outside_change: @removals.clear(),
+)
+
 // Each change is made to the party as it's saved now, which may be by another tab.
 pub fn add(typed: Person) fails Refusal { @saved.change(party => party.add(typed)) }
 
@@ -54,4 +62,9 @@ fn has_guests() -> Bool {
   not @saved.value.guests.is_empty()
 }
 
-fn replace_with(party: Party) { @saved.set(party) }
+// This tab has the new party even if it couldn't be saved, but then the others still have the old.
+fn replace_with(party: Party) {
+  @saved.set(party)
+  @removals.clear()
+  if not @saved.has_failed { @replacements.change(count => count += 1) }
+}

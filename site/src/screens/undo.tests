@@ -2,8 +2,11 @@ import test_tabs { BrowserTab, css, open_tab, role, wait }
 import ./known_party {
   add, correct, fox_keeping, fox_with, listed, seats, six, sketched, tab_with, twelve,
 }
+import ./known_race
 
 with test_tabs
+
+const link_to_zed = "{known_race.fox_finished}#guest=Zed-2000"
 
 // Whom the line names. It's none if there's no line, and then there's no button either.
 fn offered(tab: BrowserTab) -> Text? {
@@ -98,6 +101,65 @@ test "the offer outlasts other chapters, and the way back to the first screen" {
   tab.back()
   tab.click(role(:tab, "The party"))
   expect offered(tab) == "Cy"
+}
+
+test "the offer is hidden by a link's party, and ends if that party is kept" {
+  tab = fox_with(six)
+  tab.click("Remove Cy")
+  tab.visit(link_to_zed)
+  expect offered(tab) is none
+  tab.click("Keep this party")
+  tab.click("Cancel")
+  tab.click("Show my party")
+  expect offered(tab) == "Cy"
+
+  tab.visit(link_to_zed)
+  tab.click("Keep this party")
+  tab.click("Replace my party")
+  expect listed(tab) == ["Zed 2000"] and offered(tab) is none
+}
+
+test "keeping a party ends every offer even if it asks nothing, and later removals are offered" {
+  tab = fox_with(six[..2])
+  tab.click("Remove Ana")
+  tab.click("Remove Bo")
+  tab.visit(link_to_zed)
+  tab.click("Keep this party")
+  expect listed(tab) == ["Zed 2000"] and offered(tab) is none
+  tab.click("Remove Zed")
+  tab.click("Undo")
+  expect listed(tab) == ["Zed 2000"] and offered(tab) is none
+}
+
+fn keep_zed_in_another_tab(is_storage_full: Bool = false) {
+  another = open_tab(link_to_zed)
+  another.set_storage_full(is_storage_full)
+  another.click("Keep this party")
+  another.click("Replace my party")
+  another.close()
+}
+
+test "the offer ends each time that another tab replaces the party" {
+  tab = fox_with(six)
+  tab.click("Remove Cy")
+  tab.click(role(:tab, "The years"))
+  keep_zed_in_another_tab()
+  tab.click(role(:tab, "The party"))
+  expect listed(tab) == ["Zed 2000"] and offered(tab) is none
+
+  add(tab, ["Ana 1990"])
+  tab.click("Remove Ana")
+  expect offered(tab) == "Ana"
+  keep_zed_in_another_tab()
+  expect offered(tab) is none
+}
+
+test "the offer stands if another tab couldn't save the party that it kept" {
+  tab = tab_with(six)
+  tab.click("Remove Cy")
+  keep_zed_in_another_tab(is_storage_full: true)
+  tab.click("Undo")
+  expect listed(tab) == six
 }
 
 test "each tab undoes its own removals, and keeps the other's changes" {
