@@ -35,7 +35,7 @@ It's written in Stet, whose pages are experimental. It needs Node 22.15 or later
 - The browser keeps one party for all races. Each change is made to the party as it's saved at that moment, so two tabs keep each other's changes. A correction changes only the fields that you changed, and is refused if another tab has since renamed or removed that guest.
 - After a removal, a line over the guest list names that guest and offers "Undo", with no time limit. They come back with the name and year that they had, after as many guests as were before them, or last if there are now fewer. No other guest changes. Several removals are undone one at a time, latest first.
 - The offer belongs to the tab where the guest was removed. It outlasts other changes to the party, chapters and races, and isn't shown with a party that came by link. A reload ends it, and so does replacing your party by "Keep this party", in any tab.
-- "Undo" is refused, with the reason, if it would make thirteen guests or two with one name. The offer stands, and from then until an "Undo" works there's also "Skip", which leaves out the guest who's named and goes on to the removal before. Without it, whoever you removed to make room would be the first to come back.
+- "Undo" is refused, with the reason, if it would make thirteen guests or two with one name. The offer stands, and gains a "Skip" until an "Undo" works or you leave the list. That leaves out the guest who's named, and goes on to the removal before. Without it, whoever you removed to make room would be the first to come back.
 - Each guest gets their animal's strongest trait that no earlier guest got, whatever that guest's animal, or its strongest if none is left.
 - Every pair is shown with its moons. Pressing one opens those two in "Read for two", where typing changes no guest. Going straight back to "The party" puts that pair in sight, and coming to it any other way doesn't.
 - Three or more guests sit at a round table, with the first at the top. The seating is the one whose worst pair of neighbors has the most moons, and among those, the most moons in all. If seatings still tie, the first seat clockwise where they differ goes to the guest who was added earlier. Neighbors with two moons or fewer are named under the table.

@@ -36,8 +36,10 @@ pub fn remove(name: Str) {
 pub fn undo() fails Obstacle {
   removal = @latest_removal else return
   @saved.change(party => party.bring_back(removal))
-  _ = @removals.pop()
+  drop_latest_removal()
 }
+
+pub fn drop_latest_removal() { _ = @removals.pop() }
 
 // Makes another party mine. Returns false if that's declined, or the browser wouldn't save it.
 pub fn keep(party: Party) -> Bool {

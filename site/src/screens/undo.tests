@@ -207,7 +207,8 @@ test "Undo is refused while another guest has the name, and the offer stands" {
   }
 
   tab.click("Undo")
-  expect tab.texts(role(:alert)) == ["Another guest has that name now. Correct their name first."]
+  expect tab.texts(role(:alert))
+    == ["Another guest has that name now. Correct their name first, or skip this one."]
   expect listed(tab) == ["Ana 1990", "Cy 1994", "Bo 2001"] and offered(tab) == "Bo"
   correct(tab, "Bo", "name", "Bob")
   expect tab.count(role(:alert)) == 0
@@ -220,11 +221,39 @@ test "Undo is refused while the table is full, and the offer stands" {
   tab.click("Remove Ana")
   add(another, ["Max 2000"])
   tab.click("Undo")
-  expect tab.texts(role(:alert)) == ["The table seats twelve at most."]
+  expect tab.texts(role(:alert))
+    == ["The table seats twelve at most. Remove another guest, press “Skip”, and undo again."]
   expect listed(tab) == twelve[1..] + ["Max 2000"] and offered(tab) == "Ana"
   another.click("Remove Max")
   tab.click("Undo")
   expect listed(tab) == twelve and tab.count(role(:alert)) == 0
+}
+
+test "a removal that can't be undone can be skipped, to reach the one before" {
+  tab = tab_with(six)
+  tab.click("Remove Bo")
+  tab.click("Remove Di")
+  add(tab, ["Di 1993"])
+  expect not tab.is_visible("Skip")
+  tab.click("Undo")
+  tab.click("Skip")
+  expect offered(tab) == "Bo" and tab.count(role(:alert)) == 0
+  tab.click("Undo")
+  expect listed(tab) == six[..3] + six[4..] + ["Di 1993"] and offered(tab) is none
+}
+
+test "room is made at a full table by removing a guest and skipping them" {
+  tab = tab_with(twelve)
+  tab.click("Remove Bo")
+  tab.click("Remove Ana")
+  add(tab, ["Max 2000", "Ned 2001"])
+  tab.click("Undo")
+  tab.click("Remove Max")
+  expect offered(tab) == "Max" and tab.count(role(:alert)) == 0
+  tab.click("Skip")
+  tab.click("Undo")
+  expect listed(tab) == twelve[..1] + twelve[2..] + ["Ned 2001"]
+  expect offered(tab) == "Bo" and not tab.is_visible("Skip")
 }
 
 fn expect_offer_in_sight(tab: BrowserTab, height: F64) {
@@ -288,4 +317,18 @@ test "a double click on the last Undo doesn't remove the guest who moves under t
   tab.double_click("Undo")
   expect tab.bounding_box(css(".guests li:first-child button:last-child")).overlaps(button)
   expect listed(tab) == guests
+}
+
+test "Skip fits a phone beside a long name, and a double click skips only one guest" {
+  set_time_limit(120s)
+  name = "W".repeat(30)
+  tab = fox_keeping(six[..2] + ["{name} 1994"])
+  tab.resize(390, 800)
+  tab.click("Remove Ana")
+  tab.click("Remove {name}")
+  add(tab, ["{name} 2001"])
+  tab.click("Undo")
+  expect_offer_in_sight(tab, 800.0)
+  tab.double_click("Skip")
+  expect offered(tab) == "Ana"
 }

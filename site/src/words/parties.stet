@@ -11,8 +11,8 @@ pub table reason(refusal: Refusal) -> Str {
 }
 
 pub table reason_not_undone(obstacle: Obstacle) -> Str {
-  :name_taken => "Another guest has that name now. Correct their name first."
-  :full       => "The table seats twelve at most."
+  :name_taken => "Another guest has that name now. Correct their name first, or skip this one."
+  :full       => "The table seats twelve at most. Remove another guest, press “Skip”, and undo again."
 }
 
 pub fn pair_with_moons(one: Str, another: Str, moons: Int) -> Text {
