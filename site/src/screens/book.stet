@@ -34,6 +34,9 @@ pub view Book(almanac: Almanac, hero: Animal) {
   var shown = hero
   var cited: Int? = none
 
+  // The names of the pair that was pressed in "The party", until "Read for two" is left.
+  var pressed: (Text, Text)? = none
+
   live signs = [@one, @another].filter_map(it => it.animal(almanac.cycle))
   live pair = pair_of(almanac, @one, @another)
   live party = if sharing.has_linked_party { sharing.linked_party } else { some(guest_list.mine) }
@@ -55,19 +58,39 @@ pub view Book(almanac: Almanac, hero: Animal) {
     }
   }
 
+  fn turn_to(next: Chapter) {
+    if next == :party and @pressed is some((first, second)) { show_pair(first, second) }
+    if next != :pair { @pressed = none }
+    @chapter = next
+  }
+
+  action show_pair(first: Text, second: Text) {
+    restart if running
+
+    // An arrow key moves the focus to the chapter's tab, which would scroll the page back to it.
+    await next_draw()
+
+    // The party may have been changed elsewhere since, so the two are looked for by name.
+    guests = @party?.guests else return
+    i = guests.find_where(guest => guest.name == first) else return
+    j = guests.find_where(guest => guest.name == second) else return
+    Window.scroll_into_view("pair-{min(i, j)}-{max(i, j)}")
+  }
+
   fn turn_to_year(animal: Animal) {
     @shown = animal
-    @chapter = :years
+    turn_to(:years)
   }
 
   fn turn_to_pair() {
-    @chapter = :pair
+    turn_to(:pair)
     Window.focus("first-year")
   }
 
   fn read_for(first: Guest, second: Guest) {
     (@one, @another) = (first.person(), second.person())
-    @chapter = :pair
+    @pressed = (first.name, second.name)
+    turn_to(:pair)
     Window.scroll_into_view("verdict")
   }
 
@@ -86,7 +109,7 @@ pub view Book(almanac: Almanac, hero: Animal) {
         aria-label="Chapters"
         items={Chapter.all}
         selected={@chapter}
-        on.select={@chapter = value}
+        on.select={turn_to(value)}
       >
         view label(chapter) { {chapter.title} }
       </tabs.Tabs>

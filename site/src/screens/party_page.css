@@ -17,7 +17,7 @@ h2 { margin: 0 0 0.7rem; font-size: clamp(1.4rem, 4vw, 1.7rem); text-align: cent
 .hint { margin: -0.6rem 0 0.7rem; color: var(--haze); font-size: 0.9rem; text-align: center; }
 .pairs { display: flex; flex-wrap: wrap; justify-content: center; gap: 0.4rem; margin: 0; padding: 0; list-style: none; }
 .pairs li { display: grid; width: calc(25% - 0.3rem); margin: 0; }
-.pairs button { display: grid; grid-template-columns: minmax(0, 1fr); align-content: center; gap: 0.2rem; padding: 0.35rem 0.4rem 0.45rem; border: 1px solid var(--edge); border-radius: 0.6rem; font-size: 0.9rem; line-height: 1.2; --moons: 4.2rem; }
+.pairs button { display: grid; grid-template-columns: minmax(0, 1fr); align-content: center; gap: 0.2rem; padding: 0.35rem 0.4rem 0.45rem; border: 1px solid var(--edge); border-radius: 0.6rem; font-size: 0.9rem; line-height: 1.2; scroll-margin-block: 40dvh; --moons: 4.2rem; }
 .pairs button:hover { border-color: var(--rubric); background: #9a3b2214; }
 .names { display: flex; flex-wrap: wrap; justify-content: center; column-gap: 0.25em; }
 .names bdi { overflow: hidden; text-overflow: ellipsis; white-space: pre; }

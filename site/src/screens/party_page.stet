@@ -129,6 +129,7 @@ view Pairs(guests: List<Guest>, chart: Chart, on.pair: (Guest, Guest)) {
           moons = chart.moons[i][j]
           <li>
             <button
+              id="pair-{i}-{j}"
               class="plain"
               aria-label={parties.pair_with_moons(one.name, another.name, moons)}
               on.click={on.pair((one, another))}

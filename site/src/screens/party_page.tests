@@ -1,5 +1,7 @@
-import test_tabs { BrowserTab, css, role, wait }
-import ./known_party { add, correct, fox_with, listed, open_party, seats, six, sketched, twelve }
+import test_tabs { BrowserTab, css, open_tab, role, wait }
+import ./known_party {
+  add, correct, fox_keeping, fox_with, listed, open_party, seats, six, sketched, twelve,
+}
 import ./known_race
 
 with test_tabs
@@ -106,6 +108,69 @@ test "a pair that's pressed opens with its verdict in sight" {
     expect verdict.y >= 0.0 and verdict.y + verdict.height <= F64(height)
     tab.click(role(:tab, "The party"))
   }
+}
+
+const ed_and_flo = "Ed and Flo, 4 moons"
+
+fn is_in_sight(tab: BrowserTab, target: Str, height: F64 = 800.0) -> Bool {
+  box = tab.bounding_box(target)
+  box.y >= 0.0 and box.y + box.height <= height
+}
+
+fn phone_reading_ed_and_flo() -> BrowserTab {
+  tab = fox_keeping(six)
+  tab.resize(390, 800)
+  tab.click(ed_and_flo)
+  tab
+}
+
+fn expect_no_jump_to_the_pairs(tab: BrowserTab) {
+  tab.click(role(:tab, "The party"))
+  expect is_in_sight(tab, role(:tab, "The party")) and tab.bounding_box(css(".pairs")).y > 800.0
+}
+
+test "going straight back from a pair's reading puts that pair in sight, once" {
+  set_time_limit(120s)
+  tab = phone_reading_ed_and_flo()
+  expect tab.count(css(".verdict .full")) == 4
+  tab.click(role(:tab, "The party"))
+  expect is_in_sight(tab, ed_and_flo)
+  tab.click(role(:tab, each("The years", "Read for two")))
+  expect_no_jump_to_the_pairs(tab)
+}
+
+test "going back by way of another chapter doesn't jump to the pairs" {
+  set_time_limit(120s)
+  tab = phone_reading_ed_and_flo()
+  tab.click(each(role(:tab, "The race"), "Fox, 2038"))
+  tab.click(role(:tab, "Read for two"))
+  expect_no_jump_to_the_pairs(tab)
+}
+
+test "any of twelve guests' pairs is put in sight, by key too, whatever was typed meanwhile" {
+  set_time_limit(120s)
+  tab = fox_keeping(twelve)
+  for (width, height, number) in [(390, 800, 1), (390, 800, 66), (800, 390, 30), (1200, 900, 66)] {
+    tab.resize(width, height)
+    tab.click(css(pair(number)))
+    tab.type("First person’s name", "Max")
+    tab.press_in(role(:tab, "Read for two"), "right")
+    expect is_in_sight(tab, css(pair(number)), height: F64(height))
+  }
+}
+
+test "the pair is found after another tab's changes, unless one of the two has gone" {
+  set_time_limit(120s)
+  (tab, another) = (phone_reading_ed_and_flo(), open_tab("/"))
+  another.click("Remove Ed")
+  add(another, ["Ed 1988"])
+  another.click("Remove Ana")
+  tab.click(role(:tab, "The party"))
+  expect is_in_sight(tab, "Flo and Ed, 4 moons")
+
+  tab.click("Flo and Ed, 4 moons")
+  another.click("Remove Flo")
+  expect_no_jump_to_the_pairs(tab)
 }
 
 fn under_the_table(tab: BrowserTab) -> List<Text> { tab.texts(css(".total, p.uneasy")) }
