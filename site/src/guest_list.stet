@@ -14,12 +14,8 @@ var removals: List<Removal> = []
 pub live latest_removal: Removal? = @removals.last()
 
 // How often the party has been replaced. It's saved only so that the other tabs hear of each time.
-live replacements = storage.slot(
-  "party-replacements",
-  0,
-  shows_notice: false,
-  on.outside_change: @removals.clear(),
-)
+live replacements =
+  storage.slot("party-replacements", 0, shows_notice: false, on.outside_change: @removals.clear())
 
 // Each change is made to the party as it's saved now, which may be by another tab.
 pub fn add(typed: Person) fails Refusal { @saved.change(party => party.add(typed)) }

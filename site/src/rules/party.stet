@@ -111,8 +111,12 @@ pub fn Party.remove(edit self, name: Str) -> Removal? {
   spec earlier = old @guests
   claim @guests == earlier.filter(guest => guest.name != name)
   claim (result is none) == every guest in earlier { guest.name != name }
+
+  // So bringing them straight back gives the very same party.
   claim if result is some(removal) {
-    removal.guest.name == name and earlier.get(removal.place) == removal.guest
+    removal.guest.name == name
+      and removal.place <= @guests.size
+      and earlier == @guests[..removal.place] + [removal.guest] + @guests[removal.place..]
   }
 
   place = try @guests.find_where(guest => guest.name == name)

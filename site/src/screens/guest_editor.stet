@@ -62,7 +62,9 @@ view UndoOffer(removal: Removal) {
     // Without this, a refused removal would block those before it, and whoever was removed to
     // make room would be the first to come back. The key stops a double click from skipping two.
     if @obstacle is not none {
-      <button class="second" key={removal} on.click={guest_list.drop_latest_removal()}>"Skip"</button>
+      <button class="second" key={removal} on.click={guest_list.drop_latest_removal()}>
+        "Skip"
+      </button>
     }
     <button class="second" on.click={undo()}>"Undo"</button>
     if @obstacle is some(found) and @refused == (guest_list.mine, removal) {
