@@ -31,11 +31,19 @@ async function timeParty() {
     keys.push(await time(() => field.dispatchEvent(new InputEvent("input", { bubbles: true }))));
   }
 
-  return { shown, opening, usualKey: keys.sort((a, b) => a - b)[keys.length / 2] };
+  for (const _ of all(".guests li")) await time(() => all(".guests li button")[1].click());
+  const left = all(".guests li").length;
+  const undos = [];
+  while (all(".undo-offer").length > 0) undos.push(await time(() => press("Undo")));
+  const back = all(".guests bdi").map((it) => it.textContent[0]).join("");
+
+  return { shown, opening, left, back, slowestUndo: Math.max(...undos), usualKey: keys.sort((a, b) => a - b)[keys.length / 2] };
 }
 
-const { shown, opening, usualKey } = await readPage(`${fox}#${guests.join("&")}`, timeParty);
-console.log(`The chapter took ${opening} ms, and a key usually took ${usualKey} ms.`);
+const { shown, opening, left, back, slowestUndo, usualKey } = await readPage(`${fox}#${guests.join("&")}`, timeParty);
+console.log(`The chapter took ${opening} ms, a key usually ${usualKey} ms, and an undo at most ${slowestUndo} ms.`);
 assert.deepEqual(shown, [12, 66, 2], "twelve seats, every pair, and a Frog beside a Boar just twice");
 assert.ok(opening < 1000, "the chapter is ready within a second");
 assert.ok(usualKey < 100, "typing doesn't lag");
+assert.deepEqual([left, back], [0, "ABCDEFGHIJKL"], "all twelve are removed, and come back in order");
+assert.ok(slowestUndo < 1000, "the chapter follows an undo within a second");
