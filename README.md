@@ -70,6 +70,7 @@ These hold for every call that returns. Working out a character, a verdict, a pa
 - **Moons and threads follow how a pair parted.** Two whose last deed was a betrayal get one or two moons and a bitter thread. Two whose last deed was a kindness get a warm thread and four moons, or five if each helped the other and neither did a wrong. Two that never met get from two to four moons, and no thread.
 - **An unfinished race never pushes a finished one off your list.** The newest twelve of each kind are kept, in their order. Telling which races are finished, saving the list and how the two kinds are mixed in it are only tested.
 - **A party has twelve guests at most, and no two have the same name.** Each name has one to thirty characters. A guest who fits those rules and has a birth year is always taken, and goes last. A refusal changes nothing, and a correction or a removal leaves every other guest as they were, in the same order. A list of people, as from a link, makes a party only if every one of them would be taken.
+- **A guest who's brought back has the name and year that they had when removed, and no other guest changes.** The others keep their order. The guest goes after as many as were before them, or last if there are fewer, and is refused only if the table is full or another guest has their name. That "Undo" takes the latest removal is only tested.
 - **Every guest has exactly one seat, and no other seating is better.** The first guest is at the top. No seating has a better worst pair, or as good a one and more moons in all, or ties on both and has an earlier guest at the first seat where they differ. The search always ends.
 - **A guest's animal and a pair's moons are those of "Read for two",** and a guest's trait is one that their animal earned in this race. It's the first of that animal's traits that no earlier guest got, or its first if none is left. That the first is the strongest is only tested.
 - **"Keep this party" replaces yours only after it has looked and found no guests, or you've said yes.** The looking itself is only tested.
@@ -91,7 +92,8 @@ The proofs stop at the values that the rules give. None says what a sentence mea
 - **The year of the race,** which is read from the clock and kept in the link.
 - **The course of a race.** What the river permits apart from weight, what each deed gains, where animals are caught, that there are six stretches, which rivals get a turn, and that the lots which rivals draw follow their urges.
 - **Choices among true things.** Which trait is named first, which third is chosen when several would do, which deeds are offered first, and the exact moons within the ranges above.
-- **The party on the page.** That the chapter shows the guests, seats and moons that the rules gave is read back from the parties in the tests, and so is the reason for each refusal. Also that the party is saved, and that two tabs keep each other's changes. A browser has no lock on its storage, so two saves within a few milliseconds could still lose one. That no name covers a face or another name is measured in Chromium for three to twelve guests, at 360 and 390 wide. site/test/full_party.mjs times the chapter and typing, with twelve.
+- **The party on the page.** That the chapter shows the guests, seats and moons that the rules gave is read back from the parties in the tests, and so is the reason for each refusal. Also that the party is saved, and that two tabs keep each other's changes. A browser has no lock on its storage, so two saves within a few milliseconds could still lose one. That no name covers a face or another name is measured in Chromium for three to twelve guests, at 360 and 390 wide. site/test/full_party.mjs times the chapter, typing and "Undo", with twelve.
+- **The offer to undo.** Whom it names, how long it lasts, "Skip", and that it's in sight on a phone. Also that a pressed pair is in sight when you go straight back.
 - **A party's link.** That its names come back exactly, that it opens in sight, and that opening it never changes your saved party.
 - **Links and saved races.** That names stay after the `#` and come back exactly, that old links open, and that a reading opens in sight. Also showing a link that the browser won't copy, and refusing a year that's mistyped.
 
@@ -103,8 +105,8 @@ The proofs stop at the values that the rules give. None says what a sentence mea
 | words/ | The verses, horoscopes and readings, and what's said of a party. |
 | art/ | The faces, the river, the wheel and the round table, all in SVG. |
 | screens/ | The near bank, the crossing and the almanac. |
-| address.stet, sharing.stet, shelf.stet, guest_list.stet | The race in the address, links for friends, the saved races and the saved party. |
+| address.stet, sharing.stet, shelf.stet, guest_list.stet | The race in the address, links for friends, the saved races, and the saved party with this tab's removals. |
 
 A link holds only a seed and the player's moves, so any change to the animals, the river or the rivals' instincts changes what old links show. The page tests pin two whole races, and will fail if that happens.
 
-The page uses Stet's look, tabs, dialog, toasts, tooltips and icons. It leaves out data_table, since the guests and the pairs are short lists in a fixed order, with no columns to sort, and combobox's chips, since a guest has two fields and isn't picked from a list. A swimmer's name tag isn't a tooltip, since it has to move with the swimmer and also shows while its verse is told.
+The page uses Stet's look, tabs, dialog, toasts, tooltips and icons. It leaves out data_table, since the guests and the pairs are short lists in a fixed order, with no columns to sort, and combobox's chips, since a guest has two fields and isn't picked from a list. "Undo" isn't a toast, since it belongs by the guest list, and has to go and come back with it. A swimmer's name tag isn't a tooltip, since it has to move with the swimmer and also shows while its verse is told.
