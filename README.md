@@ -55,35 +55,35 @@ It's written in Stet, whose pages are experimental. It needs Node 22.15 or later
 
 ### Proved
 
-These hold for every call that returns. Working out a character, a verdict, a pair's reading, the wheel's threads or a seating of three to twelve is also proved never to panic.
+These are proved of the answers that the rules work out. How the page words, draws and saves those answers, and how it reads them from a link, is only tested.
 
-- **Each animal owns exactly one year in any twelve.** Two years have the same animal if they're a multiple of twelve apart, and not otherwise. The years follow the order of landing, in which nobody comes before an animal that got further, a rider follows its carrier, and other ties don't go to the heavier swimmer.
+The proofs don't rule out stopping with an error, except in working out a character, a verdict, a pair's reading, the wheel's threads or a seating.
+
+- **Each animal owns exactly one year in any twelve.** Two years have the same animal if they're a multiple of twelve apart, and not otherwise. The years follow the order of landing. Whoever got further lands first, a rider follows its carrier, and no other tie goes to the heavier swimmer.
 - **No animal carries more than it can bear,** at any moment, and nobody rides a rider.
-- **The chronicle is what happened.** The river changes only by its verses. An animal that's said to have boarded, been thrown off, been caught or been freed really was, and none of that happens to an animal that the verse doesn't name. When a rider gets off for a rescue or a new mount, the rules know which back it left, and they never give one that wasn't left.
+- **The chronicle is what happened.** The river changes only by its verses. An animal that's said to have boarded, been thrown off, been caught or been freed really was, and none of that happens to an animal that the verse doesn't name. A rider that gets off for a rescue or a new mount is recorded as leaving the back that it was really on.
 - **Only you choose your animal's deeds.** Your move is the next verse, and the verses before it stand. In the rest of that stretch, your animal begins no deed and isn't taken aboard. Rivals can still do things to it, such as climbing on its back.
-- **A move is refused in just three cases:** the race is over, the river doesn't permit it, or you ask to share a ride with a rival whose grudge against you still stands.
-- **Rivals remember.** A rival has no urge to begin a ride if either of the two has a grudge against the other, or to rescue an animal that has betrayed twice unless it owes that animal a kindness. One that owes it has some urge to rescue it whenever the river permits, but may not get a turn.
+- **A move is refused in just three cases:** the race is over, the river doesn't permit it, or you ask to share a ride with a rival that you've betrayed and not been kind to since. What the river permits, apart from weight, is only tested.
+- **Rivals remember.** A rival never wants to begin a ride if either of the two has a grudge against the other. It always wants to rescue a friend, if it can, and never wants to rescue anyone else who has betrayed twice. A friend is an animal whose last deed to it was a kindness. That rivals do only what they want is only tested, and a friend may not get a turn.
 - **An animal's conduct becomes its character, all of it.** Each animal has at least one trait, no trait is named twice, and a trait has exactly the verses that show it. Every deed that the animal did, or had done to it, is under one of its traits. It's loyal or faithless only if the other's last deed to it was a kindness, and forgiving or vengeful only if that was a wrong.
-- **A trait is quoted with all of its verses,** in order. For those four traits, the deed that each verse answered is quoted too. Nothing else is.
-- **Every verdict rests on this race.** Two animals that had to do with each other are judged by all the deeds between them, and none is left out. Two that didn't are judged by how each last stood with a third, and by how they landed only if there's no animal that both met. Two people with the same animal are shown its landing. In each case the race bears out the kind of verdict, and which animal is given which part.
+- **A trait is quoted with all of its verses,** in order. For loyal, faithless, forgiving and vengeful, the deed that each verse answered is quoted too. Nothing else is.
+- **Every verdict rests on this race.** Two animals that had to do with each other are judged by all the deeds between them, and none is left out. Two that didn't are judged by how each last stood with a third that both met, or by how they landed if there's no such animal. Two people with the same animal are shown its landing. In each case the verdict fits what happened, including who did what to whom.
 - **Each person gets their own animal's part,** and the verdict is the same whichever year is typed first. Any two years from 1000 to 9999 get one.
 - **Moons and threads follow how a pair parted.** Two whose last deed was a betrayal get one or two moons and a bitter thread. Two whose last deed was a kindness get a warm thread and four moons, or five if each helped the other and neither did a wrong. Two that never met get from two to four moons, and no thread.
-- **An unfinished race never pushes a finished one off your list.** The newest twelve of each kind are kept, in their order. Telling which races are finished, saving the list and how the two kinds are mixed in it are only tested.
+- **An unfinished race never pushes a finished one off your list.** The newest twelve of each kind are kept, in their order. Telling which races are finished, and how the two kinds are mixed in the list, are only tested.
 - **A party has twelve guests at most, and no two have the same name.** Each name has one to thirty characters. A guest who fits those rules and has a birth year is always taken, and goes last. A refusal changes nothing, and a correction or a removal leaves every other guest as they were, in the same order. A list of people, as from a link, makes a party only if every one of them would be taken.
-- **A guest who's brought back has the name and year that they had when removed, and no other guest changes.** The others keep their order. The guest goes after as many as were before them, or last if there are fewer, and is refused only if the table is full or another guest has their name. That "Undo" takes the latest removal is only tested.
-- **Every guest has exactly one seat, and no other seating is better.** The first guest is at the top. No seating has a better worst pair, or as good a one and more moons in all, or ties on both and has an earlier guest at the first seat where they differ. The search always ends.
+- **A guest who's brought back has the name and year that they had when removed, and no other guest changes.** The others keep their order. The guest goes back after as many guests as were before them, or last if there are now fewer. They're refused only if the table is full or another guest has their name. That "Undo" takes the latest removal is only tested.
+- **With three or more guests, each has exactly one seat, and no other seating is better** by the rule under "The party", ties included. The first guest is at the top, and a seating is always found.
 - **A guest's animal and a pair's moons are those of "Read for two",** and a guest's trait is one that their animal earned in this race. It's the first of that animal's traits that no earlier guest got, or its first if none is left. That the first is the strongest is only tested.
-- **"Keep this party" replaces yours only after it has looked and found no guests, or you've said yes.** The looking itself is only tested.
+- **"Keep this party" replaces yours only if you have no guests, or you've said yes.** What's proved is that the step which replaces your party always follows a check for guests that found none, or a yes. That the check is right, and that nothing else overwrites your party, are only tested.
 
-site/src/rules/evidence.stet says what counts as grounds for each of these. The proofs can't tell whether those grounds are the right ones.
+What counts as a kindness, a wrong, or grounds for a trait or a verdict is set out in site/src/rules/evidence.stet. The proofs can't tell whether those definitions are the right ones.
 
 ### Checked as it runs
 
 That each verse is possible is checked on every call, as it's written. So is the rule that a move was allowed, and that a trait which answers a deed has one to quote.
 
 ### Only tested
-
-The proofs stop at the values that the rules give. None says what a sentence means or what a view draws, so these are only tested:
 
 - **The words.** Each kind of verse is compared with its whole sentence, or for a stretch's scenery with a phrase. In drawn races, every rider that leaves a back is said to, and the player's animal is never said to make room. Each kind of reading is staged and checked for who is given which part. The horoscopes are made up, and no test can tell whether they suit their traits.
 - **The page.** That it shows the traits, verses, moons, threads and faces that the rules gave, that a citation opens its own verse, and that a button makes the move that it names. These are read back from a few fixed races. site/test/colors.mjs opens one reading in Chromium, and checks the colors of its moons, and of a warm and a bitter thread against the legend.
