@@ -29,3 +29,37 @@ All of it was on the built site, in Chromium, and showed nothing else.
 - **Going back to a pair.** The first, a middle and the last pair of twelve guests, with short and long names, at four sizes.
 - **Names and years.** Twenty odd names, such as thirty joined emoji, `__proto__`, `%` and control characters, through an undo, a reload and both kinds of link. Years at and beyond each limit.
 - **Links and storage.** Links that are cut short or impossible, a thirteenth guest, opening another link while "Replace your party?" is asked, full storage, a saved party cut short, and thirteen finished races followed by thirteen unfinished ones.
+
+## 2027-01-09, a second look, at 4d51060
+
+Two more bugs were found, a rare one and a tiny one. The code hasn't changed since the review above, so its findings still stand.
+
+### Bug: a correction can overwrite a different guest's birth year
+
+- **Input.** The party is Ana 1990, in two tabs. In the first, press "Correct Ana", and change the year to 1991 without saving. In the second, rename Ana to "Ana B", and add another friend, Ana 1961. Go back to the first, and press "Save". No haste is needed.
+- **Right answer.** "This guest has been renamed or removed in another tab", and no change. README.md says that a correction "is refused if another tab has since renamed or removed that guest".
+- **What it did.** It saved Ana B 1990 and Ana 1991, and said nothing. The second Ana's 1961 is lost, and the first is still uncorrected. Her year is also overwritten if the second tab removes Ana and adds Ana 1961, or keeps a link's party that has Ana 1961.
+
+### Bug: a year of more than four digits is taken if it begins with zeros
+
+- **Input.** Add a guest born in `01990` or `0000001991`. Or open FOX with `#year1=01990&name1=&year2=00001989&name2=`.
+- **Right answer.** A refusal, since README.md and the form both say that a birth year has four digits.
+- **What it did.** The guests were added, as 1990 and 1991. The reading has the right animals, and calls them "the Fox of 01990" and "the Boar of 00001989".
+
+### For the owner to decide
+
+1. **On a phone, the table can't tell similar names apart.** At 390 by 800, with only four guests, Alexandra Smith and Alexandra Stone both sit as "Alexandr…", and Christopher A and Christopher B as "Christoph…". Shortening is allowed, but the whole name is in a tooltip, which a tap doesn't show. Only their animals' faces differ.
+2. **Names that look the same, or look blank, are taken.** "José" can come twice, if one has its accent as a separate code point, and so can "Ana", if one ends in a zero-width space. That space alone is taken as a name, and its seat has no label.
+3. **"Read for two" counts a name's characters differently from the party, and cuts without saying so.** Enter 👨‍👩‍👧‍👦 three times there, and the third becomes 👨‍👩‍👧. For a guest, that's three characters of thirty.
+4. **On a phone held sideways, a cited verse opens with "Close" and its number out of sight.** At 667 by 375 and 844 by 390, they're above the top of the dialog, which has to be scrolled.
+
+### What was tried
+
+This went where the first review didn't. All but the 40,000 races was on the built site, in Chromium, and showed nothing else.
+
+- **Old links.** 60 random races, in today's site and in one built at 57f00d4. They gave the same years, traits and verse numbers, and the same verdicts on all 78 pairs. Two readings of each of the fifteen kinds were read against their verses.
+- **Large parties.** 60 parties of ten to twelve, half of them with many ties. Each seating was the best, by a separate search from the moons in "Read for two".
+- **Picking an animal.** Every rival at every move of 96 races, at eight sizes from 360 by 640 to 2560 by 1440, one of them sideways. Each could be pressed, and no label covered an eye or another label. In 40,000 more races, by `stet eval`, each swimmer had water of its own.
+- **Seeing it again.** All 1,885 verses of 24 races opened at the right verse. Also the slider, playing to the end and again, and a last stretch told without skipping.
+- **Getting about.** The keyboard's focus, Back while a stretch is told, a double click or tap on "Race as the Otter", high-contrast colors, readings' links that are cut short or opened on a short screen, and the site in a folder with a space and an accent in its name.
+- **Storage.** Blocked storage, "Keep this party" over guests that couldn't be saved, keeping a party while another tab is away and then going Back in it, and a list of 24 saved races.
