@@ -24,6 +24,14 @@ pub fn correct(tab: BrowserTab, name: Str, field: Str, typed: Str) {
 
 pub fn listed(tab: BrowserTab) -> List<Text> { tab.texts(css(".guests .who")) }
 
+// Whom the offer to undo names. It's none if there's no line, and then there's no button either.
+pub fn offered(tab: BrowserTab) -> Text? {
+  lines = tab.texts(css(".undo-offer .who"))
+  expect tab.count(role(:button, "Undo")) == lines.size
+  line = try lines.first()
+  line.strip_prefix("You removed ")?.strip_suffix(".") else panic("the line says {line}")
+}
+
 // Adds the guests on the first screen.
 pub fn tab_with(guests: [Text]) -> BrowserTab {
   tab = open_tab("/")

@@ -1,20 +1,12 @@
 import test_tabs { BrowserTab, css, open_tab, role, wait }
 import ./known_party {
-  add, correct, fox_keeping, fox_with, listed, seats, six, sketched, tab_with, twelve,
+  add, correct, fox_keeping, fox_with, listed, offered, seats, six, sketched, tab_with, twelve,
 }
 import ./known_race
 
 with test_tabs
 
 const link_to_zed = "{known_race.fox_finished}#guest=Zed-2000"
-
-// Whom the line names. It's none if there's no line, and then there's no button either.
-fn offered(tab: BrowserTab) -> Text? {
-  lines = tab.texts(css(".undo-offer .who"))
-  expect tab.count(role(:button, "Undo")) == lines.size
-  line = try lines.first()
-  line.strip_prefix("You removed ")?.strip_suffix(".") else panic("the line says {line}")
-}
 
 test "Undo brings a guest back to their place, trait and seat, however late, and that's saved" {
   tab = fox_with(six)

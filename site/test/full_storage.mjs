@@ -1,0 +1,48 @@
+#!/usr/bin/env node
+// Keeps a link's party with Chromium's storage really full. Unlike a page test's, it still takes a
+// smaller party.
+import assert from "node:assert/strict";
+import { readPage } from "./helpers/chromium.mjs";
+
+const fox = "?race=2027-fox-18-abandon.boar-swim-rescue.duck-push.boar-rescue.frog-ride.boar";
+
+// This runs in the page, and gives null until the link's party is there.
+async function keepWithNoRoom() {
+  const all = (selector) => [...document.querySelectorAll(selector)];
+  const texts = (selector) => all(selector).map((it) => it.textContent);
+  const drawn = () => new Promise((done) => requestAnimationFrame(() => setTimeout(done)));
+  const press = async (label) => {
+    all("button").find((it) => (it.ariaLabel ?? it.textContent) == label).click();
+    await drawn();
+  };
+
+  if (all(".seat").length == 0) return null;
+  await press("Keep this party");
+  await press("Remove Cy");
+  location.hash = "guest=Di-1993&guest=Ed-1988&guest=Flo-1986&guest=Gus-1991";
+  await drawn();
+
+  for (let size = 1 << 23, filler = ""; size > 0; size >>= 1) {
+    try {
+      localStorage.filler = filler + "x".repeat(size);
+      filler = localStorage.filler;
+    } catch {}
+  }
+
+  await press("Keep this party");
+  await press("Replace my party");
+  const [alerts, linked] = [texts("[role=alert]"), texts(".sketch header h3")];
+  await press("Show my party");
+  const [mine, offer] = [texts(".guests bdi"), texts(".undo-offer bdi")];
+  if (mine.includes("Bo")) await press("Remove Bo");
+  return { alerts, linked, mine, offer, saved: JSON.parse(localStorage.party).guests };
+}
+
+const { alerts, ...found } = await readPage(`${fox}#guest=Ana-1990&guest=Bo-1989&guest=Cy-1994`, keepWithNoRoom);
+assert.match(alerts.join(), /be saved/);
+assert.deepEqual(found, {
+  linked: ["Di", "Ed", "Flo", "Gus"],
+  mine: ["Ana", "Bo"],
+  offer: ["Cy"],
+  saved: [{ name: "Ana", year: 1990 }],
+});
