@@ -1,5 +1,6 @@
+import random
 import test_tabs { BrowserTab, css, open_tab, role }
-import ./known_party { fox_with, listed, offered, six }
+import ./known_party { add, correct, fox_with, listed, offered, six }
 import ./known_race
 
 with test_tabs
@@ -12,9 +13,11 @@ fn keep(tab: BrowserTab) {
   if tab.is_visible("Replace your party?") { tab.click("Replace my party") }
 }
 
+fn show_party(tab: BrowserTab) { tab.click(role(:tab, "The party")) }
+
 fn reload_party(tab: BrowserTab) {
   tab.reload()
-  tab.click(role(:tab, "The party"))
+  show_party(tab)
 }
 
 // My party is Ana and Bo, with Cy removed, and a link's four couldn't be kept.
@@ -49,5 +52,86 @@ test "a link's party that couldn't be saved is kept once there's room" {
     expect listed(tab) == six[3..] + ["Gus 1991"] and offered(tab) is none
     expect tab.count(role(:alert)) == 0
     reload_party(tab)
+  }
+}
+
+type Step = add | remove | undo | keep | fill_storage | free_storage
+
+// Things to try that can't succeed.
+type Failure = unsaved_keep | bad_guest | bad_correction | blocked_undo
+
+// Two tabs of one browser, which both show my party.
+data Browser { tabs: List<BrowserTab>, is_full: Bool = false }
+
+fn browser_with(guests: [Text], name: Str) -> Browser {
+  one = fox_with(guests, browser: name)
+  another = open_tab(known_race.fox_finished, browser: name)
+  show_party(another)
+  Browser { tabs: [one, another] }
+}
+
+fn Browser.set_full(edit self, is_full: Bool) {
+  @is_full = is_full
+  for tab in @tabs { tab.set_storage_full(is_full) }
+}
+
+fn keep_from(tab: BrowserTab, link: Str) {
+  tab.visit(link)
+  keep(tab)
+  if tab.is_visible("Show my party") { tab.click("Show my party") } else { show_party(tab) }
+}
+
+fn Browser.take_step(edit self, side: Int, step: Step, name: Str) {
+  tab = copy @tabs[side]
+  match step {
+    :add => add(tab, ["{name} 1990"])
+    :remove => if tab.is_visible("Remove {name}") { tab.click("Remove {name}") }
+    :undo => if offered(tab) is not none { tab.click("Undo") }
+    :keep => keep_from(tab, "{known_race.fox_finished}#guest={name}-2001")
+    :fill_storage => @set_full(true)
+    :free_storage => @set_full(false)
+  }
+}
+
+fn Browser.attempt(edit self, side: Int, failure: Failure) {
+  tab = copy @tabs[side]
+  names = tab.texts(css(".guests bdi"))
+  match failure {
+    :unsaved_keep => {
+      was_full = @is_full
+      @set_full(true)
+      keep_from(tab, link_to_four)
+      @set_full(was_full)
+    }
+    :bad_guest => add(tab, ["{names.first() else ""} 1961"])
+    :bad_correction => if names.last() is some(name) {
+      correct(tab, name, "birth year", "199")
+      tab.click("Cancel")
+    }
+    :blocked_undo => if offered(tab) is some(name) and names.has(name) { tab.click("Undo") }
+  }
+}
+
+fn Browser.state(self) -> List<(List<Text>, Text?, Text?)> {
+  @tabs.map(tab => (listed(tab), offered(tab), tab.stored(:local, "party")))
+}
+
+// The harm may only show a few steps later, as when a tab has stopped hearing the other. A run
+// takes seconds, so the steps are drawn from a few seeds.
+test "a change that fails leaves no trace, then or later, in any tab" {
+  set_time_limit(120s)
+  var rng = random.new(each(0..6))
+  var troubled = browser_with(six[..3], "troubled"), calm = browser_with(six[..3], "calm")
+  for turn in 0..12 {
+    (side, name) = (rng.below(2), ["Ana", "Bo", "Cy"][rng.below(3)])
+
+    // The first step leaves an offer to undo, which a failure could lose.
+    step = if turn == 0 { Step.remove } else { Step.all[rng.below(Step.all.size)] }
+    troubled.take_step(side, step, name)
+    calm.take_step(side, step, name)
+    expect troubled.state() == calm.state()
+
+    troubled.attempt(rng.below(2), Failure.all[rng.below(Failure.all.size)])
+    expect troubled.state() == calm.state()
   }
 }
