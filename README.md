@@ -5,7 +5,7 @@ Run an animal race across a river, and read the zodiac that it makes for your fr
 Choose one of twelve animals. In each of six stretches of water, choose whom to ride, help or abandon. The other eleven do the same, and they remember how they were treated. The finishing order sets a cycle of years, and each animal's conduct becomes the character of its year. Then give the almanac two birth years, and it says how those people will get along. Press any verse that it cites to see that moment of the race again. Or enter a whole party once, and every race reads them all and says who sits where.
 
     stet run --watch    # serves it at http://127.0.0.1:8080
-    stet test --scripts # runs the tests, and checks the built site's colors and speed
+    stet test --scripts # runs the tests, and checks the built site in Chromium
     stet prove          # proves the claims
     stet release        # writes the site to site/dist, which works in any folder
 
@@ -48,6 +48,7 @@ It's written in Stet, whose pages are experimental. It needs Node 22.15 or later
 - A link to a reading opens with its moons, title and forecast in sight, even in a tab that already shows that race. What's typed in "Read for two" doesn't outlast a reload.
 - A link to a party holds every guest after the `#`, as in `#guest=Ana-1990&guest=Bo-1989`. It opens at "The party", scrolled into sight, even in a tab that already shows that race. "Copy link" names nobody, and a link to a reading names only its two.
 - A party that came by link can't be edited, and opening it never changes yours. "Keep this party" replaces yours, asking first if you have any guests, and "Show my party" goes back to yours. Either takes the guests out of the address, and until then they outlast a reload.
+- A "Keep this party" that can't be saved, because storage is full or blocked, says so and changes nothing. Your guests and your offer to undo stay, in every tab, and the link's party stays on show so that you can try again.
 - If the form would refuse any guest in a link, a thirteenth included, the link's party is damaged. None of it is shown, and it can't be kept.
 - The browser keeps your newest twelve finished races and, apart from those, your newest twelve unfinished ones, in one list, newest first. A race is finished from its last move, and an unfinished race never pushes a finished one off the list.
 
@@ -93,6 +94,7 @@ That each verse is possible is checked on every call, as it's written. So is the
 - **The course of a race.** What the river permits apart from weight, what each deed gains, where animals are caught, that there are six stretches, which rivals get a turn, and that the lots which rivals draw follow their urges.
 - **Choices among true things.** Which trait is named first, which third is chosen when several would do, which deeds are offered first, and the exact moons within the ranges above.
 - **The party on the page.** That the chapter shows the guests, seats and moons that the rules gave is read back from the parties in the tests, and so is the reason for each refusal. Also that the party is saved, and that two tabs keep each other's changes. A browser has no lock on its storage, so two saves within a few milliseconds could still lose one. That no name covers a face or another name is measured in Chromium for three to twelve guests, at 360 and 390 wide. site/test/full_party.mjs times the chapter, typing and "Undo", with twelve.
+- **A change that fails.** That a refused change, or a "Keep this party" that can't be saved, leaves no trace in either of two tabs is tested on drawn steps. site/test/full_storage.mjs tries it with Chromium's storage really full.
 - **The offer to undo.** Whom it names, how long it lasts, "Skip", and that it's in sight on a phone. Also that a pressed pair is in sight when you go straight back.
 - **A party's link.** That its names come back exactly, that it opens in sight, and that opening it never changes your saved party.
 - **Links and saved races.** That names stay after the `#` and come back exactly, that old links open, and that a reading opens in sight. Also showing a link that the browser won't copy, and refusing a year that's mistyped.

@@ -1,10 +1,13 @@
 // The one party that this browser keeps, for all races.
+import json
 import storage
 import widgets/dialog
 import ./rules/party { Guest, Obstacle, Party, Refusal, Removal }
 import ./rules/person { Person }
 
-live saved = storage.slot("party", Party())
+const party_key = "party"
+
+live saved = storage.slot(party_key, Party())
 
 pub live mine = @saved.value
 
@@ -37,8 +40,10 @@ pub fn undo() fails Obstacle {
 
 pub fn drop_latest_removal() { _ = @removals.pop() }
 
-// Makes another party mine. Returns false if that's declined, or the browser wouldn't save it.
-pub fn keep(party: Party) -> Bool {
+pub type Outcome = kept | declined | unsaved
+
+// Makes another party mine. Nothing changes unless it's kept.
+pub fn keep(party: Party) -> Outcome {
   if has_guests() {
     is_sure = await dialog.confirm(
       "Replace your party?",
@@ -47,11 +52,10 @@ pub fn keep(party: Party) -> Bool {
       is_destructive: true,
     )
 
-    if not is_sure { return false }
+    if not is_sure { return :declined }
   }
 
-  replace_with(party)
-  not @saved.has_failed
+  if replace_with(party) { :kept } else { :unsaved }
 }
 
 // This reads what's saved, in case another tab's guest hasn't been heard of yet.
@@ -60,9 +64,16 @@ fn has_guests() -> Bool {
   not @saved.value.guests.is_empty()
 }
 
-// This tab has the new party even if it couldn't be saved, but then the others still have the old.
-fn replace_with(party: Party) {
+// The slot would show a party that it couldn't save, so it's only told once the browser has it.
+// Text that can't be read is put aside first, as the slot would do.
+fn replace_with(party: Party) -> Bool {
+  if @saved.is_unreadable {
+    if not Storage.set(:local, "{party_key}.unread", Storage.get(:local, party_key)) { return false }
+  }
+
+  if not Storage.set(:local, party_key, json.encode(party)) { return false }
   @saved.set(party)
   @removals.clear()
-  if not @saved.has_failed { @replacements.change(count => count += 1) }
+  @replacements.change(count => count += 1)
+  true
 }

@@ -27,7 +27,9 @@ fn after_a_failed_keep() -> BrowserTab {
   tab.visit(link_to_four)
   tab.set_storage_full(true)
   keep(tab)
-  expect tab.has_text(role(:alert), "be saved") and tab.address() == link_to_four
+  expect tab.texts(role(:alert))
+    == ["It couldn’t be saved, because this browser’s storage is full or blocked."]
+  expect tab.address() == link_to_four
   expect tab.texts(css(".sketch header h3")) == ["Di", "Ed", "Flo", "Gus"]
   tab
 }
@@ -52,6 +54,39 @@ test "a link's party that couldn't be saved is kept once there's room" {
     expect listed(tab) == six[3..] + ["Gus 1991"] and offered(tab) is none
     expect tab.count(role(:alert)) == 0
     reload_party(tab)
+  }
+}
+
+test "guests who couldn't be saved either are left too, until a party is really kept" {
+  tab = fox_with(six[..1])
+  tab.set_storage_full(true)
+  add(tab, ["Bo 1989"])
+  keep_from(tab, link_to_four)
+  expect listed(tab) == six[..2]
+
+  tab.set_storage_full(false)
+  keep_from(tab, "{known_race.fox_finished}#guest=Ana-1990")
+  expect listed(tab) == six[..1] and tab.count(role(:alert)) == 0
+}
+
+test "keeping a party puts aside a saved one that can't be read" {
+  tab = open_tab(link_to_four)
+  tab.store(:local, "party", `{"guests": [`, is_heard: each(false, true))
+  keep(tab)
+  expect listed(tab).size == 4 and tab.stored(:local, "party.unread") == `{"guests": [`
+}
+
+test "the reason that a party wasn't kept is in sight, with the button to try again" {
+  set_time_limit(120s)
+  (width, height) = each((390, 800), (800, 390))
+  tab = fox_with(six[..1])
+  tab.resize(width, height)
+  tab.visit(link_to_four)
+  tab.set_storage_full(true)
+  keep(tab)
+  for part in [role(:alert), "Keep this party"] {
+    box = tab.bounding_box(part)
+    expect box.y >= 0.0 and box.y + box.height <= F64(height)
   }
 }
 

@@ -38,11 +38,14 @@ view OwnParty() {
 }
 
 view LinkNotice(party: Party?) {
+  var outcome: guest_list.Outcome? = none
+
   action keep(linked: Party) {
     skip if running
 
-    // If it couldn't be saved, the link stays, so that a reload still has these guests.
-    if await guest_list.keep(linked) { sharing.leave_linked_party() }
+    @outcome = none
+    @outcome = await guest_list.keep(linked)
+    if @outcome == :kept { sharing.leave_linked_party() }
   }
 
   if party is none {
@@ -51,6 +54,11 @@ view LinkNotice(party: Party?) {
     </p>
   } else {
     <p class="notice">"This party came by link. Your own hasn’t been changed."</p>
+  }
+  if @outcome == :unsaved {
+    <p class="notice" role="alert">
+      "It couldn’t be saved, because this browser’s storage is full or blocked."
+    </p>
   }
   <p class="buttons">
     if party is some(linked) {
