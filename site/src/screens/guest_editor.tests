@@ -1,5 +1,6 @@
 import test_tabs { BrowserTab, css, open_tab, role }
 import ./known_party { add, correct, listed, six, tab_with, twelve }
+import ./known_race
 
 with test_tabs
 
@@ -87,6 +88,52 @@ test "two tabs that correct one guest at the same time lose nothing" {
   one.click("Save")
   expect one.texts(role(:alert)) == ["This guest has been renamed or removed in another tab."]
   expect one.value("Corrected birth year") == "1995" and listed(another) == ["Bob 2001"]
+}
+
+type Meanwhile = renamed_and_added | removed_and_added | kept_from_a_link | corrected
+
+test "a correction is refused if the guest with that name now has another year" {
+  (one, another) = (tab_with(["Ana 1990"]), open_tab("/"))
+  one.click("Correct Ana")
+  one.type("Corrected birth year", "1991")
+  meanwhile = Meanwhile.all[each(0..Meanwhile.all.size)]
+  match meanwhile {
+    :renamed_and_added => {
+      correct(another, "Ana", "name", "Ana B")
+      add(another, ["Ana 1961"])
+    }
+    :removed_and_added => {
+      another.click("Remove Ana")
+      add(another, ["Ana 1961"])
+    }
+    :kept_from_a_link => {
+      another.visit("{known_race.fox_finished}#guest=Ana-1961")
+      another.click("Keep this party")
+      another.click("Replace my party")
+    }
+    :corrected => correct(another, "Ana", "birth year", "1961")
+  }
+
+  one.click("Save")
+  party: List<Text> = if meanwhile == :renamed_and_added {
+    ["Ana B 1990", "Ana 1961"]
+  } else {
+    ["Ana 1961"]
+  }
+
+  expect listed(one) == party and listed(another) == party
+  expect one.texts(role(:alert)) == ["This guest has been changed or removed in another tab."]
+  expect one.value("Corrected birth year") == "1991"
+}
+
+test "a correction is taken if another tab has only changed other guests" {
+  (one, another) = (tab_with(six[..2]), open_tab("/"))
+  one.click("Correct Bo")
+  one.type("Corrected birth year", "2001")
+  another.click("Remove Ana")
+  add(another, ["Cy 1994"])
+  one.click("Save")
+  expect listed(another) == ["Bo 2001", "Cy 1994"] and one.count(role(:dialog)) == 0
 }
 
 test "a saved party that breaks the rules isn't shown, and a race can still be run" {
