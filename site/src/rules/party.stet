@@ -92,6 +92,9 @@ pub fn Party.correct(edit self, seen: Guest, typed: Person) fails Refusal {
     }
   }
 
+  // Nobody is changed whose name or year differs from what the form opened with.
+  claim every place, was in earlier { was == seen or @guests[place] == was }
+
   place = @guests.find_where(guest => guest.name == seen.name) else fail Refusal.gone
   guest = guest_from(typed)
   if guest.name != seen.name and @guests.any(other => other.name == guest.name) {
