@@ -32,7 +32,8 @@ It's written in Stet, whose pages are experimental. It needs Node 22.15 or later
 
 - Guests are added, corrected and removed on the first screen, or in the almanac's chapter "The party". A race needs none. There are twelve at most, in the order added, and a corrected guest keeps their place.
 - A guest has a birth year of four digits, and a name of one to thirty characters once trimmed. Characters are counted as a reader sees them, so an emoji or an accented letter is one. No two guests have exactly the same name, though "Ana" and "ana" may both come. A refusal says why, and keeps what you typed.
-- The browser keeps one party for all races. Each change is made to the party as it's saved at that moment, so two tabs keep each other's changes. A correction changes only the fields that you changed, and is refused if another tab has since renamed or removed that guest.
+- The browser keeps one party for all races. Each change is made to the party as it's saved at that moment, so two tabs keep each other's changes.
+- A correction is taken only if the party still has a guest with both the name and the year that the form opened with. Otherwise it's refused, and says that the guest has been changed or removed in another tab. So when two tabs correct one guest, the second is refused. The limit is that a newcomer with the same name and year counts as the same guest.
 - After a removal, a line over the guest list names that guest and offers "Undo", with no time limit. They come back with the name and year that they had, after as many guests as were before them, or last if there are now fewer. No other guest changes. Several removals are undone one at a time, latest first.
 - The offer belongs to the tab where the guest was removed. It outlasts other changes to the party, chapters and races, and isn't shown with a party that came by link. A reload ends it, and so does replacing your party by "Keep this party", in any tab.
 - "Undo" is refused, with the reason, if it would make thirteen guests or two with one name. The offer stands, and gains a "Skip" until an "Undo" works or you leave the list. That leaves out the guest who's named, and goes on to the removal before. Without it, whoever you removed to make room would be the first to come back.
@@ -73,6 +74,7 @@ The proofs don't rule out stopping with an error, except in working out a charac
 - **Moons and threads follow how a pair parted.** Two whose last deed was a betrayal get one or two moons and a bitter thread. Two whose last deed was a kindness get a warm thread and four moons, or five if each helped the other and neither did a wrong. Two that never met get from two to four moons, and no thread.
 - **An unfinished race never pushes a finished one off your list.** The newest twelve of each kind are kept, in their order. Telling which races are finished, and how the two kinds are mixed in the list, are only tested.
 - **A party has twelve guests at most, and no two have the same name.** Each name has one to thirty characters. A guest who fits those rules and has a birth year is always taken, and goes last. A refusal changes nothing, and a correction or a removal leaves every other guest as they were, in the same order. A list of people, as from a link, makes a party only if every one of them would be taken.
+- **A correction never changes a guest whose name or year differs from what the form opened with.** It's taken just when a guest has both, what's typed is a valid name and birth year, and no other guest has that name. That guest then has what was typed. That the form remembers whom it opened with is only tested.
 - **A guest who's brought back has the name and year that they had when removed, and no other guest changes.** The others keep their order. The guest goes back after as many guests as were before them, or last if there are now fewer. They're refused only if the table is full or another guest has their name. That "Undo" takes the latest removal is only tested.
 - **With three or more guests, each has exactly one seat, and no other seating is better** by the rule under "The party", ties included. The first guest is at the top, and a seating is always found.
 - **A guest's animal and a pair's moons are those of "Read for two",** and a guest's trait is one that their animal earned in this race. It's the first of that animal's traits that no earlier guest got, or its first if none is left. That the first is the strongest is only tested.

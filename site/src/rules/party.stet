@@ -71,38 +71,28 @@ pub fn Party.add(edit self, typed: Person) fails Refusal {
   @guests.push(guest)
 }
 
-// `seen` is the guest as the form first showed them. Another tab may have corrected their year
-// since then, and that stands unless the year was changed here too.
+// `seen` is the guest as the form first showed them. Another tab may have changed them since then,
+// or given their name to somebody else, so they're looked for by both name and year.
 pub fn Party.correct(edit self, seen: Guest, typed: Person) fails Refusal {
   spec earlier = old @guests
-  spec is_free = every guest in earlier {
-    guest.name == seen.name or guest.name != unicode.trim(typed.name)
-  }
-
-  claim succeeds
-    == (earlier.any(guest => guest.name == seen.name) and is_well_typed(typed) and is_free)
+  spec is_free = every guest in earlier { guest == seen or guest.name != unicode.trim(typed.name) }
+  claim succeeds == (earlier.has(seen) and is_well_typed(typed) and is_free)
+  claim if fails { @guests == earlier }
   claim @guests.size == earlier.size
   claim every place, was in earlier {
-    if fails or was.name != seen.name {
-      @guests[place] == was
-    } else if parse_year(typed.year) == seen.year {
-      @guests[place].name == unicode.trim(typed.name) and @guests[place].year == was.year
-    } else {
-      is_as_typed(@guests[place], typed)
-    }
+    if succeeds and was == seen { is_as_typed(@guests[place], typed) }
   }
 
   // Nobody is changed whose name or year differs from what the form opened with.
   claim every place, was in earlier { was == seen or @guests[place] == was }
 
-  place = @guests.find_where(guest => guest.name == seen.name) else fail Refusal.gone
+  place = @guests.find(seen) else fail Refusal.gone
   guest = guest_from(typed)
   if guest.name != seen.name and @guests.any(other => other.name == guest.name) {
     fail Refusal.name_taken
   }
 
-  year = if guest.year == seen.year { @guests[place].year } else { guest.year }
-  @guests[place] = Guest { name: guest.name, year }
+  @guests[place] = guest
 }
 
 // A guest as they were when they were removed, and how many guests were before them.

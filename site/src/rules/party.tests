@@ -49,15 +49,16 @@ test "a thirteenth guest is refused, but a full party can be corrected" {
   expect party.guests[11].name == "Max"
 }
 
-test "a correction keeps the guest's place, and what was changed elsewhere meanwhile" {
+test "a correction keeps the guest's place, and is refused once their name or year has changed" {
   var party = three()
   bo = three().guests[1]
   party.correct(bo, typed("Bo", "2001"))
   expect listed(party) == "Ana 1990, Bo 2001, Cy 1994"
   _ = party.remove("Ana")
-  party.correct(bo, typed("Bob", "1989"))
-  expect listed(party) == "Bob 2001, Cy 1994"
+  expect party.correct(bo, typed("Bob", "1989")) fails Refusal.gone
+  party.correct(Guest { name: "Bo", year: 2001 }, typed("Bob", "1989"))
   expect party.correct(bo, typed("Bo", "1977")) fails Refusal.gone
+  expect listed(party) == "Bob 1989, Cy 1994"
 }
 
 test "a list of people makes a party only if each of them would be taken" {

@@ -73,21 +73,23 @@ test "a change keeps what another tab saved, even before this one has heard of i
   expect listed(tab) == ["Bo 1989", "Cy 1994"]
 }
 
-test "two tabs that correct one guest at the same time lose nothing" {
+test "of two tabs that change one guest at the same time, the second is refused" {
   (one, another) = (tab_with(six[..3]), open_tab("/"))
   one.click("Correct Bo")
   one.type("Corrected name", "Bob")
   another.click("Remove Ana")
   correct(another, "Bo", "birth year", "2001")
   one.click("Save")
-  expect listed(another) == ["Bob 2001", "Cy 1994"]
+  expect one.texts(role(:alert)) == ["This guest has been changed or removed in another tab."]
+  expect one.value("Corrected name") == "Bob" and listed(another) == ["Bo 2001", "Cy 1994"]
+  one.click("Cancel")
 
   one.click("Correct Cy")
   one.type("Corrected birth year", "1995")
   another.click("Remove Cy")
   one.click("Save")
-  expect one.texts(role(:alert)) == ["This guest has been renamed or removed in another tab."]
-  expect one.value("Corrected birth year") == "1995" and listed(another) == ["Bob 2001"]
+  expect one.texts(role(:alert)) == ["This guest has been changed or removed in another tab."]
+  expect one.value("Corrected birth year") == "1995" and listed(another) == ["Bo 2001"]
 }
 
 type Meanwhile = renamed_and_added | removed_and_added | kept_from_a_link | corrected
@@ -124,6 +126,13 @@ test "a correction is refused if the guest with that name now has another year" 
   expect listed(one) == party and listed(another) == party
   expect one.texts(role(:alert)) == ["This guest has been changed or removed in another tab."]
   expect one.value("Corrected birth year") == "1991"
+}
+
+test "a correction goes by the party as it's saved, even before this tab has heard of it" {
+  tab = tab_with(["Ana 1990"])
+  tab.store(:local, "party", `{"guests": [{"name": "Ana", "year": 1961}]}`, is_heard: false)
+  correct(tab, "Ana", "birth year", "1991")
+  expect tab.count(role(:alert)) == 1 and listed(tab) == ["Ana 1961"]
 }
 
 test "a correction is taken if another tab has only changed other guests" {

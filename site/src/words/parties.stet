@@ -7,7 +7,7 @@ pub table reason(refusal: Refusal) -> Str {
   :long_name  => "A name can have thirty characters at most."
   :name_taken => "Another guest already has that name."
   :bad_year   => "A birth year has four digits, like 1994."
-  :gone       => "This guest has been renamed or removed in another tab."
+  :gone       => "This guest has been changed or removed in another tab."
 }
 
 pub table reason_not_undone(obstacle: Obstacle) -> Str {
