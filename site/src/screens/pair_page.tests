@@ -1,4 +1,5 @@
 import test_tabs { BrowserTab, css, open_blank_tab, open_tab, role }
+import ./known_party { fox_with }
 import ./known_race
 
 with test_tabs
@@ -51,6 +52,23 @@ test "in a grudge, it's the one who was wronged who will never trust the other" 
   // The Frog left the Boar and the Duck stuck. The Boar paid the Fox back.
   expect tab.texts(css(".trait h3, .trait b"))
     == ["Ana is driven", "II.7", "VI.7", "Bo is vengeful", "I.4", "III.6"]
+}
+
+test "two guests whose names differ only by a capital each get their own trait" {
+  tab = fox_with(["Ana 1990", "ana 1989"])
+  tab.click("Ana and ana, 4 moons")
+  expect tab.texts(css(".trait h3")) == ["ana is vengeful", "Ana is forgiving"]
+}
+
+test "a heading begins with a capital only if it begins with the almanac's own words" {
+  (fox, boar, vengeful, forgiving) = each(
+    ("iJustine", "de%20la%20Cruz", "de la Cruz", "iJustine"),
+    ("", "", "The Boar of 1989", "The Fox of 1990"),
+    ("%20", "the%20Boar%20of%201989", "the Boar of 1989", "The Fox of 1990"),
+  )
+
+  tab = open_tab("{known_race.fox_finished}#year1=1990&name1={fox}&year2=1989&name2={boar}")
+  expect tab.texts(css(".trait h3")) == ["{vengeful} is vengeful", "{forgiving} is forgiving"]
 }
 
 test "a pair who never met are read through a third, who is lit on the wheel" {
