@@ -32,6 +32,7 @@ It's written in Stet, whose pages are experimental. It needs Node 22.15 or later
 
 - Guests are added, corrected and removed on the first screen, or in the almanac's chapter "The party". A race needs none. There are twelve at most, in the order added, and a corrected guest keeps their place.
 - A guest has a birth year of four digits, and a name of one to thirty characters once trimmed. Characters are counted as a reader sees them, so an emoji or an accented letter is one. No two guests have exactly the same name, though "Ana" and "ana" may both come. A refusal says why, and keeps what you typed.
+- Every name keeps the capitals and small letters that you typed, even at the start of a heading. In "Read for two", a person with no name is "the Boar of 1989", or "The Boar of 1989" to begin a heading.
 - The browser keeps one party for all races. Each change is made to the party as it's saved at that moment, so two tabs keep each other's changes.
 - A correction is taken only if the party still has a guest with both the name and the year that the form opened with. Otherwise it's refused, and says that the guest has been changed or removed in another tab. So when two tabs correct one guest, the second is refused. The limit is that a newcomer with the same name and year counts as the same guest.
 - After a removal, a line over the guest list names that guest and offers "Undo", with no time limit. They come back with the name and year that they had, after as many guests as were before them, or last if there are now fewer. No other guest changes. Several removals are undone one at a time, latest first.
@@ -96,6 +97,7 @@ That each verse is possible is checked on every call, as it's written. So is the
 - **The course of a race.** What the river permits apart from weight, what each deed gains, where animals are caught, that there are six stretches, which rivals get a turn, and that the lots which rivals draw follow their urges.
 - **Choices among true things.** Which trait is named first, which third is chosen when several would do, which deeds are offered first, and the exact moons within the ranges above.
 - **The party on the page.** That the chapter shows the guests, seats and moons that the rules gave is read back from the parties in the tests, and so is the reason for each refusal. Also that the party is saved, and that two tabs keep each other's changes. A browser has no lock on its storage, so two saves within a few milliseconds could still lose one. That no name covers a face or another name is measured in Chromium for three to twelve guests, at 360 and 390 wide. site/test/full_party.mjs times the chapter, typing and "Undo", with twelve.
+- **Names.** That each screen shows a name as it was typed is tested on drawn names. site/test/names.mjs checks that no style changes its capitals.
 - **A change that fails.** That a refused change, or a "Keep this party" that can't be saved, leaves no trace in either of two tabs is tested on drawn steps. site/test/full_storage.mjs tries it with Chromium's storage really full.
 - **The offer to undo.** Whom it names, how long it lasts, "Skip", and that it's in sight on a phone. Also that a pressed pair is in sight when you go straight back.
 - **A party's link.** That its names come back exactly, that it opens in sight, and that opening it never changes your saved party.

@@ -10,10 +10,11 @@ pub data Person { name: Text = "", year: Text = "" }
 
 pub fn Person.animal(self, cycle: Cycle) -> Animal? { cycle.animal_of(try parse_year(@year)) }
 
-// A name is optional, since an animal and a year will do.
-pub fn Person.called(self, animal: Animal) -> Text {
+// A name is optional, since an animal and a year will do. A name is never respelled, so to
+// begin a heading, pass "The".
+pub fn Person.called(self, animal: Animal, article: Str = "the") -> Text {
   name = unicode.trim(@name)
-  if name.is_empty() { "the {animal.title} of {@year.trim()}" } else { name }
+  if name.is_empty() { "{article} {animal.title} of {@year.trim()}" } else { name }
 }
 
 pub proof fn a_birth_year_gets_its_animal(cycle: Cycle, person: Person, year: Year) {

@@ -5,7 +5,6 @@ import ../rules/almanac { Almanac }
 import ../rules/animals { Animal }
 import ../rules/person { Pair, Person }
 import ../rules/traits
-import ../rules/verdicts { Verdict }
 import ../sharing
 import ../words/readings
 import ./verse { Citations }
@@ -24,13 +23,7 @@ pub view PairPage(
   </div>
   <div aria-live="polite">
     if pair is some(found) {
-      <Reading
-        almanac={almanac}
-        verdict={found.verdict}
-        first={found.first.called(found.verdict.first)}
-        second={found.second.called(found.verdict.second)}
-        on.cite={on.cite(value)}
-      />
+      <Reading almanac={almanac} pair={found} on.cite={on.cite(value)}/>
       <p class="send">
         <button class="primary" on.click={sharing.share_reading(@one, @another)}>
           "Copy a link to this reading"
@@ -85,7 +78,10 @@ view PersonFields(almanac: Almanac, edit person: Person, which: Str, id: HtmlNam
   </div>
 }
 
-view Reading(almanac: Almanac, verdict: Verdict, first: Str, second: Str, on.cite: Int) {
+view Reading(almanac: Almanac, pair: Pair, on.cite: Int) {
+  verdict = pair.verdict
+  (first, second) = (pair.first.called(verdict.first), pair.second.called(verdict.second))
+
   <section id="verdict" class="verdict">
     <Moons count={verdict.bond.harmony}/>
     <h2>{readings.title(verdict.bond)}</h2>
@@ -103,13 +99,14 @@ view Reading(almanac: Almanac, verdict: Verdict, first: Str, second: Str, on.cit
   if verdict.bond == :mirror {
     <Temper almanac={almanac} animal={verdict.first} subject="Both are" on.cite={on.cite(value)}/>
   } else {
-    <Temper almanac={almanac} animal={verdict.first} subject="{first} is" on.cite={on.cite(value)}/>
-    <Temper
-      almanac={almanac}
-      animal={verdict.second}
-      subject="{second} is"
-      on.cite={on.cite(value)}
-    />
+    for (who, animal) in [(pair.first, verdict.first), (pair.second, verdict.second)] key animal {
+      <Temper
+        almanac={almanac}
+        animal={animal}
+        subject="{who.called(animal, article: "The")} is"
+        on.cite={on.cite(value)}
+      />
+    }
   }
 }
 

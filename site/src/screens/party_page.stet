@@ -10,6 +10,7 @@ import ../rules/gathering { Sketch }
 import ../rules/party { Guest, Party }
 import ../rules/seating
 import ../sharing
+import ../words/horoscopes
 import ../words/parties
 import ./guest_editor { GuestEditor }
 import ./year_page { TraitEntry }
@@ -121,7 +122,7 @@ view GuestEntry(almanac: Almanac, sketch: Sketch, on.cite: Int) {
     <TraitEntry
       chronicle={almanac.chronicle}
       found={sketch.known_for}
-      title={sketch.known_for.quality.name}
+      title={horoscopes.heading(sketch.known_for.quality)}
       on.cite={on.cite(value)}
     />
   </article>

@@ -36,7 +36,7 @@ pub view YearPage(almanac: Almanac, animal: Animal, is_hero: Bool, on.cite: Int)
     <TraitEntry
       chronicle={almanac.chronicle}
       found={found}
-      title={found.quality.name}
+      title={horoscopes.heading(found.quality)}
       on.cite={on.cite(value)}
     />
   }
@@ -47,7 +47,7 @@ pub view YearPage(almanac: Almanac, animal: Animal, is_hero: Bool, on.cite: Int)
         <TraitEntry
           chronicle={almanac.chronicle}
           found={found}
-          title={found.quality.name}
+          title={horoscopes.heading(found.quality)}
           on.cite={on.cite(value)}
         />
       }
@@ -57,7 +57,7 @@ pub view YearPage(almanac: Almanac, animal: Animal, is_hero: Bool, on.cite: Int)
 
 pub view TraitEntry(chronicle: Chronicle, found: Trait, title: Str, on.cite: Int) {
   <section class="trait">
-    <h3>{horoscopes.heading(title)}</h3>
+    <h3>{title}</h3>
     <p>{horoscopes.horoscope(found.quality)}</p>
     <Citations
       chronicle={chronicle}

@@ -37,10 +37,6 @@ pub fn summary(character: [Trait]) -> Text {
   if names.size == 1 { last } else { "{names[..names.size - 1].join(", ")} and {last}" }
 }
 
-pub fn heading(words: Str) -> Text {
-  initial = words.first_bytes(1)
-  "{initial.upper_ascii()}{words[initial.size..]}"
-}
+pub fn heading(quality: Quality) -> Text { "{quality.name[..1].upper_ascii()}{quality.name[1..]}" }
 
-expect heading("the Elk is brave") == "The Elk is brave"
-expect heading("Émile is brave") == "Émile is brave"
+expect heading(:brave) == "Brave"
