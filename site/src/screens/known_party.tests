@@ -83,3 +83,5 @@ pub fn seats(tab: BrowserTab) -> Text {
 
   found.join(" ")
 }
+
+pub fn seats_in_words(tab: BrowserTab) -> List<Text> { tab.texts(css(".seats-in-words li")) }
