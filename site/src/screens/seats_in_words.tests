@@ -1,5 +1,6 @@
+import random
 import test_tabs { BrowserTab, css, open_tab }
-import ./known_party { fox_keeping, fox_with, seats_in_words, six }
+import ./known_party { add, correct, fox_keeping, fox_with, seats_in_words, six }
 
 with test_tabs
 
@@ -60,4 +61,48 @@ test "the seats in words follow a removal and its undoing, and two guests have n
   expect seats_in_words(tab) == ["Ana", "Cy", "Di", "Bo", "Ed", "Flo"]
   for name in ["Ana", "Bo", "Cy", "Di"] { tab.click("Remove {name}") }
   expect tab.count(css(".round-table, .seats-in-words")) == 0
+}
+
+// These share long beginnings, and have what a list in words could mangle.
+const awkward_names: List<Text> = [
+  "Alexandra Smith", "Alexandra Stone", "alexandra stone", "Bo, Cy and Di", "1. Ana", "<b>&amp;",
+  "שרה 2", "Zoë 龍🐉", "龍".repeat(30), "W".repeat(30), "W".repeat(29), "Al", "Flo",
+]
+
+test "after any change, the words name every guest once, whole, in the table's order" {
+  set_time_limit(120s)
+  var rng = random.new(each(0..3))
+  (tab, another) = (fox_with([]), open_tab("/"))
+  tab.resize(360, 800)
+  var guests = List<Text>()
+  for _ in 0..14 {
+    editor = if rng.chance(0.5) { tab } else { another }
+    name = rng.choice(awkward_names.filter(it => not guests.has(it))) else panic("13 names")
+    if guests.size < 3 or (guests.size < 12 and rng.chance(0.6)) {
+      add(editor, ["{name} {rng.between(1980, 2000)}"])
+      guests.push(name)
+    } else {
+      leaving = guests.remove(rng.below(guests.size))
+      if rng.chance(0.5) {
+        correct(editor, leaving, "name", name)
+        guests.push(name)
+      } else {
+        editor.press_in("Remove {leaving}", "enter")
+      }
+    }
+
+    if guests.size < 3 {
+      expect tab.count(css(".seats-in-words")) == 0
+    } else {
+      expect seats_in_words(tab).sorted() == guests.sorted()
+      expect seats_in_words(tab) == tab.texts(css(".seat bdi"))
+      expect_whole_under_the_table(tab, 360)
+    }
+  }
+}
+
+test "two names that differ only in the spaces between their words don't look the same" {
+  tab = fox_with(["Bo Jo 1990", "Bo   Jo 1990", "Cy 1990"])
+  [single, triple, _] = tab.bounding_boxes(css(".seats-in-words bdi")) else panic("three seats")
+  expect triple.width > single.width + 4.0
 }
