@@ -41,6 +41,7 @@ It's written in Stet, whose pages are experimental. It needs Node 22.15 or later
 - Each guest gets their animal's strongest trait that no earlier guest got, whatever that guest's animal, or its strongest if none is left.
 - Every pair is shown with its moons. Pressing one opens those two in "Read for two", where typing changes no guest. Going straight back to "The party" puts that pair in sight, and coming to it any other way doesn't.
 - Three or more guests sit at a round table, with the first at the top. The seating is the one whose worst pair of neighbors has the most moons, and among those, the most moons in all. If seatings still tie, the first seat clockwise where they differ goes to the guest who was added earlier. Neighbors with two moons or fewer are named under the table.
+- A name may be shortened on the table itself. So just under it, the seats are also given in words, clockwise from the top. They name every guest once, whole and exactly as typed, need no tap or hover, and follow each change at once.
 
 ## Links and saved races
 
@@ -97,6 +98,7 @@ That each verse is possible is checked on every call, as it's written. So is the
 - **The course of a race.** What the river permits apart from weight, what each deed gains, where animals are caught, that there are six stretches, which rivals get a turn, and that the lots which rivals draw follow their urges.
 - **Choices among true things.** Which trait is named first, which third is chosen when several would do, which deeds are offered first, and the exact moons within the ranges above.
 - **The party on the page.** That the chapter shows the guests, seats and moons that the rules gave is read back from the parties in the tests, and so is the reason for each refusal. Also that the party is saved, and that two tabs keep each other's changes. A browser has no lock on its storage, so two saves within a few milliseconds could still lose one. That no name covers a face or another name is measured in Chromium for three to twelve guests, at 360 and 390 wide. site/test/full_party.mjs times the chapter, typing and "Undo", with twelve.
+- **The seats in words.** That they name every guest once, in the table's order, is read back after drawn changes in two tabs. That each name is whole on a phone is measured in Chromium.
 - **Names.** That each screen shows a name as it was typed is tested on drawn names. site/test/names.mjs checks that no style changes its capitals.
 - **A change that fails.** That a refused change, or a "Keep this party" that can't be saved, leaves no trace in either of two tabs is tested on drawn steps. site/test/full_storage.mjs tries it with Chromium's storage really full.
 - **The offer to undo.** Whom it names, how long it lasts, "Skip", and that it's in sight on a phone. Also that a pressed pair is in sight when you go straight back.

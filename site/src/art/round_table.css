@@ -23,3 +23,10 @@ ol { margin: 0; padding: 0; list-style: none; }
 .seat { position: absolute; display: grid; justify-items: center; margin: 0; translate: -50% -50%; color: var(--moonlight); --portrait: 10cqw; }
 .seat bdi { max-width: 18cqw; overflow: hidden; font-size: min(3.5cqw, 0.95rem); line-height: 4.2cqw; text-overflow: ellipsis; white-space: pre; }
 .roomy .seat { --portrait: 12.5cqw; }
+
+.seats-in-words { max-width: 34rem; margin: 1rem auto 0; }
+.seats-in-words p { margin: 0 0 0.2rem; color: var(--haze); font-size: 0.9rem; text-align: center; }
+.seats-in-words ol { display: flex; flex-wrap: wrap; justify-content: center; gap: 0.2rem 1.1rem; counter-reset: seat; }
+.seats-in-words li { display: flex; align-items: baseline; gap: 0.3rem; min-width: 0; margin: 0; line-height: 1.3; counter-increment: seat; }
+.seats-in-words li::before { content: counter(seat) "."; flex: none; color: var(--rubric); font-size: 0.8rem; }
+.seats-in-words bdi { min-width: 0; overflow-wrap: anywhere; white-space: pre-wrap; }

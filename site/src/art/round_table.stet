@@ -51,6 +51,13 @@ pub view RoundTable(seated: List<Sketch>, moons: List<Int>) {
       }
     </ol>
   </div>
+  // A name may be shortened at the table, and a phone has no pointer to bring up its tooltip.
+  <div class="seats-in-words">
+    <p id="seat-order">"Clockwise from the top"</p>
+    <ol aria-labelledby="seat-order">
+      for sketch in seated key sketch.guest.name { <li><bdi>{sketch.guest.name}</bdi></li> }
+    </ol>
+  </div>
   <tooltips.Tooltips/>
 }
 
