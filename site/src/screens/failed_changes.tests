@@ -28,7 +28,7 @@ fn after_a_failed_keep() -> BrowserTab {
   tab.set_storage_full(true)
   keep(tab)
   expect tab.texts(role(:alert))
-    == ["It couldn’t be saved, because this browser’s storage is full or blocked."]
+    == ["This party couldn’t be saved, because the browser’s storage is full or blocked."]
   expect tab.address() == link_to_four
   expect tab.texts(css(".sketch header h3")) == ["Di", "Ed", "Flo", "Gus"]
   tab

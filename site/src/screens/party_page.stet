@@ -58,7 +58,7 @@ view LinkNotice(party: Party?) {
   }
   if @outcome == :unsaved {
     <p class="notice" role="alert">
-      "It couldn’t be saved, because this browser’s storage is full or blocked."
+      "This party couldn’t be saved, because the browser’s storage is full or blocked."
     </p>
   }
   <p class="buttons">
