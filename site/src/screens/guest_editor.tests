@@ -34,6 +34,20 @@ test "a refusal says why, and keeps what was typed" {
   expect tab.count(role(:alert)) == 0 and listed(tab) == six + ["Gus 1991"]
 }
 
+test "a year of more or fewer than four digits is refused, in adding and in correcting" {
+  year = each("199", "01990", "0000001991")
+  tab = tab_with(["Ana 1990", "Bo {year}"])
+  correct(tab, "Ana", "birth year", year)
+  expect listed(tab) == ["Ana 1990"]
+  expect tab.texts(role(:alert)) == List.filled(2, Text("A birth year has four digits, like 1994."))
+}
+
+test "the first and last years are taken, and so is one with spaces around it" {
+  tab = tab_with(["Ana 1000", "Bo 9999", "Cy 1994"])
+  correct(tab, "Cy", "birth year", " 1990 ")
+  expect listed(tab) == ["Ana 1000", "Bo 9999", "Cy 1990"]
+}
+
 test "a thirteenth guest is refused until room is made" {
   tab = tab_with(twelve + ["Max 2000"])
   expect tab.texts(role(:alert)) == ["The table seats twelve at most. Remove a guest to make room."]

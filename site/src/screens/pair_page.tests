@@ -95,8 +95,14 @@ test "years twelve apart are two of a kind" {
 test "a year that's mistyped gets a hint, and takes the old verdict away" {
   tab = read_for("1997", "1987")
   expect tab.count(css(".verdict")) == 1
-  tab.type("Second person’s birth year", each("87", "19870", "198x", "-1987", "1987.5"))
+  tab.type("Second person’s birth year", each("87", "19870", "01987", "198x", "-1987", "1987.5"))
   expect tab.texts(css(".sign")) == ["Year of the Otter", "Four digits, like 1994"]
+  expect tab.count(css(".verdict")) == 0
+}
+
+test "a link with five digits in a year gives no reading, and asks for four" {
+  tab = open_tab("{known_race.fox_finished}{each("#", "&")}year1=01990&name1=&year2=1989&name2=")
+  expect tab.texts(css(".sign")) == ["Four digits, like 1994", "Year of the Boar"]
   expect tab.count(css(".verdict")) == 0
 }
 

@@ -105,6 +105,12 @@ test "a link with a guest that the form would refuse is damaged, and the rest st
   expect sketched(tab) == ["Zed Mouse Loyal"] and tab.count(css(".pairs, .round-table")) == 0
 }
 
+test "a link's party is damaged if a year has zeros before its four digits" {
+  tab = open_tab("{fox}#guest=Ana-01994")
+  expect tab.texts(css(".paper button")) == ["Show my party"]
+  expect tab.has_text(role(:alert), "This link’s party is damaged")
+}
+
 test "keeping a link's party asks first, and from then on it's mine" {
   tab = open_tab("/")
   add(tab, ["Zed 2000"])
