@@ -9,7 +9,12 @@ pub type Year = Int where 1000 <= it <= 9999
 pub data Tale { year: Year, hero: Animal, seed: u32, moves: List<Move> = [] }
 
 // A year has to be written in full, or someone born in '94 would be read as a Roman.
-pub fn parse_year(text: Str) -> Year? { Year.of(try text.trim().parse_digits(10)) }
+pub fn parse_year(text: Str) -> Year? {
+  // Each year has just one spelling, apart from the spaces around it.
+  claim every year: Year { (result == year) == (text.trim() == "{year}") }
+
+  Year.of(try text.trim().parse_digits(10))
+}
 
 // A code looks like "2027-otter-48213-ride.elk-swim".
 pub fn Tale.code(self) -> Text {
