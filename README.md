@@ -31,7 +31,8 @@ It's written in Stet, whose pages are experimental. It needs Node 22.15 or later
 ## The party
 
 - Guests are added, corrected and removed on the first screen, or in the almanac's chapter "The party". A race needs none. There are twelve at most, in the order added, and a corrected guest keeps their place.
-- A guest has a birth year of four digits, and a name of one to thirty characters once trimmed. Characters are counted as a reader sees them, so an emoji or an accented letter is one. No two guests have exactly the same name, though "Ana" and "ana" may both come. A refusal says why, and keeps what you typed.
+- A birth year is exactly four digits, from 1000 to 9999, and spaces around it are ignored. Anything else, such as 199 or 01990, is refused in every form and link, even a link that used to open.
+- A guest has a birth year, and a name of one to thirty characters once trimmed. Characters are counted as a reader sees them, so an emoji or an accented letter is one. No two guests have exactly the same name, though "Ana" and "ana" may both come. A refusal says why, and keeps what you typed.
 - Every name keeps the capitals and small letters that you typed, even at the start of a heading. In "Read for two", a person with no name is "the Boar of 1989", or "The Boar of 1989" to begin a heading.
 - The browser keeps one party for all races. Each change is made to the party as it's saved at that moment, so two tabs keep each other's changes.
 - A correction is taken only if the party still has a guest with both the name and the year that the form opened with. Otherwise it's refused, and says that the guest has been changed or removed in another tab. So when two tabs correct one guest, the second is refused. The limit is that a newcomer with the same name and year counts as the same guest.
@@ -75,6 +76,7 @@ The proofs don't rule out stopping with an error, except in working out a charac
 - **Each person gets their own animal's part,** and the verdict is the same whichever year is typed first. Any two years from 1000 to 9999 get one.
 - **Moons and threads follow how a pair parted.** Two whose last deed was a betrayal get one or two moons and a bitter thread. Two whose last deed was a kindness get a warm thread and four moons, or five if each helped the other and neither did a wrong. Two that never met get from two to four moons, and no thread.
 - **An unfinished race never pushes a finished one off your list.** The newest twelve of each kind are kept, in their order. Telling which races are finished, and how the two kinds are mixed in the list, are only tested.
+- **A birth year is taken just when it's the four digits of a year from 1000 to 9999,** apart from spaces around it, and it's read as that year.
 - **A party has twelve guests at most, and no two have the same name.** Each name has one to thirty characters. A guest who fits those rules and has a birth year is always taken, and goes last. A refusal changes nothing, and a correction or a removal leaves every other guest as they were, in the same order. A list of people, as from a link, makes a party only if every one of them would be taken.
 - **A correction never changes a guest whose name or year differs from what the form opened with.** It's taken just when a guest has both, what's typed is a valid name and birth year, and no other guest has that name. That guest then has what was typed. That the form remembers whom it opened with is only tested.
 - **A guest who's brought back has the name and year that they had when removed, and no other guest changes.** The others keep their order. The guest goes back after as many guests as were before them, or last if there are now fewer. They're refused only if the table is full or another guest has their name. That "Undo" takes the latest removal is only tested.
@@ -103,7 +105,7 @@ That each verse is possible is checked on every call, as it's written. So is the
 - **A change that fails.** That a refused change, or a "Keep this party" that can't be saved, leaves no trace in either of two tabs is tested on drawn steps. site/test/full_storage.mjs tries it with Chromium's storage really full.
 - **The offer to undo.** Whom it names, how long it lasts, "Skip", and that it's in sight on a phone. Also that a pressed pair is in sight when you go straight back.
 - **A party's link.** That its names come back exactly, that it opens in sight, and that opening it never changes your saved party.
-- **Links and saved races.** That names stay after the `#` and come back exactly, that old links open, and that a reading opens in sight. Also showing a link that the browser won't copy, and refusing a year that's mistyped.
+- **Links and saved races.** That names stay after the `#` and come back exactly, that old links open, and that a reading opens in sight. Also showing a link that the browser won't copy, and what's said of a year that's mistyped.
 
 ## The code
 

@@ -8,12 +8,14 @@ pub type Year = Int where 1000 <= it <= 9999
 
 pub data Tale { year: Year, hero: Animal, seed: u32, moves: List<Move> = [] }
 
-// A year has to be written in full, or someone born in '94 would be read as a Roman.
+// A birth year has to be written in full, or someone born in '94 would be read as a Roman.
 pub fn parse_year(text: Str) -> Year? {
   // Each year has just one spelling, apart from the spaces around it.
   claim every year: Year { (result == year) == (text.trim() == "{year}") }
 
-  Year.of(try text.trim().parse_digits(10))
+  digits = text.trim()
+  if digits.size != 4 { return none }
+  Year.of(try digits.parse_digits(10))
 }
 
 // A code looks like "2027-otter-48213-ride.elk-swim".
@@ -37,7 +39,7 @@ pub fn Tale.parse(code: Str) -> Tale? {
   for part in parts[3..] { moves.push(try parse_move(part)) }
 
   Tale {
-    year: try parse_year(year),
+    year: try Year.of(try year.trim().parse_digits(10)),
     hero: try Animal.from_name(hero),
     seed: try u32.of(try seed.parse_digits(10)),
     moves,

@@ -14,6 +14,10 @@ test "a code that's been damaged isn't read" {
   expect Tale.parse(code) is none
 }
 
+test "a race's own year isn't a birth year, so a link that pads it still opens" {
+  expect Tale.parse("02027-otter-1") == Tale { year: 2027, hero: :otter, seed: 1 }
+}
+
 fn can_be_run(code: Str) -> Bool { Tale.parse(code)?.race() is not none }
 
 test "a link can't overload a back, or go on past the far bank" {
