@@ -32,12 +32,13 @@ It's written in Stet, whose pages are experimental. It needs Node 22.15 or later
 
 - Guests are added, corrected and removed on the first screen, or in the almanac's chapter "The party". A race needs none. There are twelve at most, in the order added, and a corrected guest keeps their place.
 - A birth year is exactly four digits, from 1000 to 9999, and spaces around it are ignored. Anything else, such as 199 or 01990, is refused in every form and link, even a link that used to open.
-- A guest has a birth year, and a name of one to thirty characters once trimmed. Characters are counted as a reader sees them, so an emoji or an accented letter is one. No two guests have exactly the same name, though "Ana" and "ana" may both come. A refusal says why, and keeps what you typed.
+- A guest has a birth year, and a name of one to thirty characters once trimmed. Characters are counted as a reader sees them, so an emoji or an accented letter is one. A refusal says why, keeps what you typed, and leaves the party as it was.
+- No two guests have exactly the same name. Names are compared as typed, so "Ana" and "ana" may both come, and so may two that look alike, such as two encodings of "José". A name of invisible characters, such as a zero-width space, is taken.
 - Every name keeps the capitals and small letters that you typed, even at the start of a heading. In "Read for two", a person with no name is "the Boar of 1989", or "The Boar of 1989" to begin a heading.
 - The browser keeps one party for all races. Each change is made to the party as it's saved at that moment, so two tabs keep each other's changes.
 - A correction is taken only if the party still has a guest with both the name and the year that the form opened with. Otherwise it's refused, and says that the guest has been changed or removed in another tab. So when two tabs correct one guest, the second is refused. The limit is that a newcomer with the same name and year counts as the same guest.
 - After a removal, a line over the guest list names that guest and offers "Undo", with no time limit. They come back with the name and year that they had, after as many guests as were before them, or last if there are now fewer. No other guest changes. Several removals are undone one at a time, latest first.
-- The offer belongs to the tab where the guest was removed. It outlasts other changes to the party, chapters and races, and isn't shown with a party that came by link. A reload ends it, and so does replacing your party by "Keep this party", in any tab.
+- The offer belongs to the tab where the guest was removed. It outlasts other changes to the party, chapters and races, and isn't shown with a party that came by link. A reload ends it, and so does opening a link to another race, which loads the page afresh. So does replacing your party by "Keep this party", in any tab.
 - "Undo" is refused, with the reason, if it would make thirteen guests or two with one name. The offer stands, and gains a "Skip" until an "Undo" works or you leave the list. That leaves out the guest who's named, and goes on to the removal before. Without it, whoever you removed to make room would be the first to come back.
 - Each guest gets their animal's strongest trait that no earlier guest got, whatever that guest's animal, or its strongest if none is left.
 - Every pair is shown with its moons. Pressing one opens those two in "Read for two", where typing changes no guest. Going straight back to "The party" puts that pair in sight, and coming to it any other way doesn't.

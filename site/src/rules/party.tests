@@ -41,6 +41,13 @@ test "a name may have thirty characters, however each is spelled" {
   expect party.add(typed(letter.repeat(31), "1990")) fails Refusal.long_name
 }
 
+test "names are compared as typed, even if they look alike or look blank" {
+  names: List<Text> = ["Jos\u{e9}", "Jose\u{301}", "Ana", "Ana\u{200b}", "\u{200b}"]
+  var party = Party()
+  for name in names { party.add(typed(name, "1990")) }
+  expect party.guests.map(guest => guest.name) == names
+}
+
 test "a thirteenth guest is refused, but a full party can be corrected" {
   var party = Party()
   for i in 0..12 { party.add(typed("Guest {i}", "1990")) }

@@ -1,6 +1,7 @@
 import test_tabs { BrowserTab, css, open_tab, role, wait }
 import ./known_party {
-  add, correct, fox_keeping, fox_with, listed, offered, seats, six, sketched, tab_with, twelve,
+  add, correct, fox_keeping, fox_with, listed, offered, open_party, seats, six, sketched, tab_with,
+  twelve,
 }
 import ./known_race
 
@@ -78,6 +79,13 @@ test "the offer outlasts a race, but not a reload" {
   tab.reload()
   tab.click(role(:tab, "The party"))
   expect listed(tab) == six[1..] and offered(tab) is none
+}
+
+test "opening a link to another race ends the offer, as a reload does" {
+  tab = fox_with(six)
+  tab.click("Remove Cy")
+  open_party(tab, known_race.finished)
+  expect listed(tab) == six[..2] + six[3..] and offered(tab) is none
 }
 
 test "the offer outlasts other chapters, and the way back to the first screen" {
