@@ -68,7 +68,9 @@ fn has_guests() -> Bool {
 // Text that can't be read is put aside first, as the slot would do.
 fn replace_with(party: Party) -> Bool {
   if @saved.is_unreadable {
-    if not Storage.set(:local, "{party_key}.unread", Storage.get(:local, party_key)) { return false }
+    if not Storage.set(:local, "{party_key}.unread", Storage.get(:local, party_key)) {
+      return false
+    }
   }
 
   if not Storage.set(:local, party_key, json.encode(party)) { return false }

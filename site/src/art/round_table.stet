@@ -51,6 +51,7 @@ pub view RoundTable(seated: List<Sketch>, moons: List<Int>) {
       }
     </ol>
   </div>
+
   // A name may be shortened at the table, and a phone has no pointer to bring up its tooltip.
   <div class="seats-in-words">
     <p id="seat-order">"Clockwise from the top"</p>
