@@ -7,7 +7,7 @@ import { readPage } from "./helpers/chromium.mjs";
 const fox = "?race=2027-fox-18-abandon.boar-swim-rescue.duck-push.boar-rescue.frog-ride.boar";
 
 // This runs in the page, and gives null until the link's party is there.
-async function keepWithNoRoom() {
+async function keepWithNoRoom(link) {
   const all = (selector) => [...document.querySelectorAll(selector)];
   const texts = (selector) => all(selector).map((it) => it.textContent);
   const drawn = () => new Promise((done) => requestAnimationFrame(() => setTimeout(done)));
@@ -19,9 +19,11 @@ async function keepWithNoRoom() {
   if (all(".seat").length == 0) return null;
   await press("Keep this party");
   await press("Remove Cy");
-  location.hash = "guest=Di-1993&guest=Ed-1988&guest=Flo-1986&guest=Gus-1991";
+  location.hash = link;
   await drawn();
 
+  // This is missing if the guests were typed in, and then a first replacement needs room for it.
+  localStorage.removeItem("party-replacements");
   for (let size = 1 << 23, filler = ""; size > 0; size >>= 1) {
     try {
       localStorage.filler = filler + "x".repeat(size);
@@ -32,17 +34,17 @@ async function keepWithNoRoom() {
   await press("Keep this party");
   await press("Replace my party");
   const [alerts, linked] = [texts("[role=alert]"), texts(".sketch header h3")];
-  await press("Show my party");
+  if (all(".notice").length > 0) await press("Show my party");
   const [mine, offer] = [texts(".guests bdi"), texts(".undo-offer bdi")];
   if (mine.includes("Bo")) await press("Remove Bo");
   return { alerts, linked, mine, offer, saved: JSON.parse(localStorage.party).guests };
 }
 
-const { alerts, ...found } = await readPage(`${fox}#guest=Ana-1990&guest=Bo-1989&guest=Cy-1994`, keepWithNoRoom);
-assert.match(alerts.join(), /be saved/);
-assert.deepEqual(found, {
-  linked: ["Di", "Ed", "Flo", "Gus"],
-  mine: ["Ana", "Bo"],
-  offer: ["Cy"],
-  saved: [{ name: "Ana", year: 1990 }],
-});
+// The second party would fit in place of mine, but leaves no room to tell the other tabs.
+for (const linked of [["Di", "Ed", "Flo", "Gus"], ["Di", "Flo"]]) {
+  const link = linked.map((name) => `guest=${name}-1993`).join("&");
+  const read = `() => (${keepWithNoRoom})("${link}")`;
+  const { alerts, ...found } = await readPage(`${fox}#guest=Ana-1990&guest=Bo-1989&guest=Cy-1994`, read);
+  assert.deepEqual(found, { linked, mine: ["Ana", "Bo"], offer: ["Cy"], saved: [{ name: "Ana", year: 1990 }] });
+  assert.match(alerts.join(), /couldn’t be saved/);
+}
