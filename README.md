@@ -103,7 +103,7 @@ That each verse is possible is checked on every call, as it's written. So is the
 - **The party on the page.** That the chapter shows the guests, seats and moons that the rules gave is read back from the parties in the tests, and so is the reason for each refusal. Also that the party is saved, and that two tabs keep each other's changes. A browser has no lock on its storage, so two saves within a few milliseconds could still lose one. That no name covers a face or another name is measured in Chromium for three to twelve guests, at 360 and 390 wide. site/test/full_party.mjs times the chapter, typing and "Undo", with twelve.
 - **The seats in words.** That they name every guest once, in the table's order, is read back after drawn changes in two tabs. That each name is whole on a phone is measured in Chromium.
 - **Names.** That each screen shows a name as it was typed is tested on drawn names. site/test/names.mjs checks that no style changes its capitals.
-- **A change that fails.** That a refused change, or a "Keep this party" that can't be saved, leaves no trace in either of two tabs is tested on drawn steps. site/test/full_storage.mjs tries it with Chromium's storage really full.
+- **A change that fails.** That a refused change, or a "Keep this party" that can't be saved, leaves no trace in either of two tabs is tested on drawn steps. site/test/full_storage.mjs fills Chromium's real storage and frees it a little at a time, and a party has to be kept entirely or not at all.
 - **The offer to undo.** Whom it names, how long it lasts, "Skip", and that it's in sight on a phone. Also that a pressed pair is in sight when you go straight back.
 - **A party's link.** That its names come back exactly, that it opens in sight, and that opening it never changes your saved party.
 - **Links and saved races.** That names stay after the `#` and come back exactly, that old links open, and that a reading opens in sight. Also showing a link that the browser won't copy, and what's said of a year that's mistyped.

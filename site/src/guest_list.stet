@@ -6,6 +6,7 @@ import ./rules/party { Guest, Obstacle, Party, Refusal, Removal }
 import ./rules/person { Person }
 
 const party_key = "party"
+const replacements_key = "party-replacements"
 
 live saved = storage.slot(party_key, Party())
 
@@ -18,7 +19,7 @@ pub live latest_removal: Removal? = @removals.last()
 
 // How often the party has been replaced. It's saved only so that the other tabs hear of each time.
 live replacements =
-  storage.slot("party-replacements", 0, shows_notice: false, on.outside_change: @removals.clear())
+  storage.slot(replacements_key, 0, shows_notice: false, on.outside_change: @removals.clear())
 
 // Each change is made to the party as it's saved now, which may be by another tab.
 pub fn add(typed: Person) fails Refusal { @saved.change(party => party.add(typed)) }
@@ -64,18 +65,29 @@ fn has_guests() -> Bool {
   not @saved.value.guests.is_empty()
 }
 
-// The slot would show a party that it couldn't save, so it's only told once the browser has it.
-// Text that can't be read is put aside first, as the slot would do.
 fn replace_with(party: Party) -> Bool {
-  if @saved.is_unreadable {
-    if not Storage.set(:local, "{party_key}.unread", Storage.get(:local, party_key)) {
-      return false
-    }
+  if not store_replacement(party) { return false }
+  @saved.set(party)
+  @removals.clear()
+  true
+}
+
+// Stores both the party and the count, or neither. This goes around their slots, since a slot holds
+// on to a value that it couldn't save.
+fn store_replacement(party: Party) -> Bool {
+  earlier = Storage.get(:local, party_key)
+
+  // Text that can't be read is put aside first, as the slot would do.
+  if @saved.is_unreadable and not Storage.set(:local, "{party_key}.unread", earlier) {
+    return false
   }
 
   if not Storage.set(:local, party_key, json.encode(party)) { return false }
-  @saved.set(party)
-  @removals.clear()
-  @replacements.change(count => count += 1)
-  true
+
+  count = Storage.get(:local, replacements_key)?.to_int() else 0
+  if Storage.set(:local, replacements_key, "{count + 1}") { return true }
+
+  // There was room for this a moment ago.
+  _ = Storage.set(:local, party_key, earlier)
+  false
 }
