@@ -1,15 +1,8 @@
 import test_tabs { BrowserTab, css, open_tab, role, wait }
+import ./screens/any_tab { copy_link, is_in_sight }
 import ./screens/known_race
 
 with test_tabs
-
-fn copied_link(tab: BrowserTab) -> Text {
-  (_, query) = (tab.copied() else panic("nothing was copied")).cut('?')
-  "/?{query else ""}"
-}
-
-// Opens what was last copied, in a browser that has never seen the race.
-fn open_copied_link(tab: BrowserTab) -> BrowserTab { open_tab(copied_link(tab), browser: "friend") }
 
 test "a friend who opens a link to a reading sees the same reading" {
   tab = open_tab(known_race.finished)
@@ -17,9 +10,8 @@ test "a friend who opens a link to a reading sees the same reading" {
   tab.type("First person’s birth year", "1997")
   tab.type("First person’s name", "Zoë & co #1 + 5%")
   tab.type("Second person’s birth year", "1987")
-  tab.click("Copy a link to this reading")
 
-  friend = open_copied_link(tab)
+  friend = open_tab(copy_link(tab, "Copy a link to this reading"), browser: "friend")
   expect friend.is_visible("A Proper Feud")
   expect friend.has_text(
     css(".forecast"),
@@ -48,8 +40,7 @@ const ana_and_bo = ["1990", "Ana", "1989", "Bo & Jo #2 = 100%"]
 fn link_for_ana_and_bo() -> Text {
   tab = open_tab(fox, browser: "sender")
   read_for(tab, ana_and_bo)
-  tab.click("Copy a link to this reading")
-  copied_link(tab)
+  copy_link(tab, "Copy a link to this reading")
 }
 
 fn expect_ana_and_bo(tab: BrowserTab) {
@@ -70,9 +61,9 @@ test "any name comes back exactly, and is never before the #" {
     "..",
   ] {
     read_for(tab, ["1990", name, "1989", name])
-    tab.click("Copy a link to this reading")
-    expect copied_link(tab).cut('#').0 == fox
-    friend = open_copied_link(tab)
+    link = copy_link(tab, "Copy a link to this reading")
+    expect link.cut('#').0 == fox
+    friend = open_tab(link, browser: "friend")
     expect people(friend) == ["1990", name, "1989", name]
     friend.close()
   }
@@ -112,9 +103,9 @@ test "an old link still opens, unless there are people after its #" {
 test "a link to the almanac gives away nobody's name or year" {
   tab = open_tab("{known_race.finished}{each("&", "#")}year1=1997&name1=Ana&year2=1987")
   expect tab.value("First person’s name") == "Ana"
-  tab.click("Copy link")
+  link = copy_link(tab, "Copy link")
   expect (tab.copied() else "").ends_with(known_race.finished)
-  expect open_copied_link(tab).is_visible("The Year of the Otter")
+  expect open_tab(link, browser: "friend").is_visible("The Year of the Otter")
 }
 
 test "a link that's damaged, or would overload a back, says so and offers a new race" {
@@ -161,8 +152,7 @@ test "no name is too long for anything that shows it, on any screen"
     }
 
     wait(1s)
-    notice = tab.bounding_box(css(".toast"))
-    expect notice.y >= 0.0 and notice.y + notice.height <= 740.0
+    expect is_in_sight(tab, css(".toast"), 740)
     tab.click("Dismiss")
     wait(1s)
   }

@@ -1,5 +1,6 @@
 import random
 import test_tabs { BrowserTab, css, open_tab, role }
+import ./any_tab { is_in_sight }
 import ./known_party { add, correct, fox_with, listed, offered, six }
 import ./known_race
 
@@ -84,10 +85,7 @@ test "the reason that a party wasn't kept is in sight, with the button to try ag
   tab.visit(link_to_four)
   tab.set_storage_full(true)
   keep(tab)
-  for part in [role(:alert), "Keep this party"] {
-    box = tab.bounding_box(part)
-    expect box.y >= 0.0 and box.y + box.height <= F64(height)
-  }
+  for part in [role(:alert), "Keep this party"] { expect is_in_sight(tab, part, height) }
 }
 
 type Step = add | remove | undo | keep | fill_storage | free_storage

@@ -1,4 +1,5 @@
 import test_tabs { BrowserTab, css, open_blank_tab, open_tab, role }
+import ./any_tab { is_in_sight }
 import ./known_party { fox_with }
 import ./known_race
 
@@ -115,10 +116,7 @@ test "what was typed is still there after a look at another year" {
 }
 
 fn expect_verdict_in_sight(tab: BrowserTab, height: Int) {
-  for part in [".moons", ".verdict h2", ".forecast"] {
-    box = tab.bounding_box(css(part))
-    expect box.y >= 0.0 and box.y + box.height <= F64(height)
-  }
+  for part in [".moons", ".verdict h2", ".forecast"] { expect is_in_sight(tab, css(part), height) }
 }
 
 test "a link to a reading opens with its moons, title and forecast in sight" {

@@ -1,4 +1,5 @@
 import test_tabs { BrowserTab, css, open_blank_tab, open_tab, role }
+import ./any_tab { copy_link, is_in_sight }
 import ./known_party { add, correct, fox_with, listed, seats, six, sketched, twelve }
 import ./known_race
 
@@ -7,15 +8,10 @@ with test_tabs
 const fox = known_race.fox_finished
 const odd_name = "Bo & Jo, #2 = 100%"
 
-fn copy_link(tab: BrowserTab, button: Str = "Copy a link to this party") -> Text {
-  tab.click(button)
-  "/?{(tab.copied() else "").cut('?').1 else panic("nothing was copied")}"
-}
-
 fn link_for_six() -> Text {
   tab = fox_with(six, browser: "sender")
   correct(tab, "Bo", "name", odd_name)
-  link = copy_link(tab)
+  link = copy_link(tab, "Copy a link to this party")
   tab.close()
   link
 }
@@ -43,7 +39,7 @@ test "a link shows its own party, through a reload, and mine stays saved" {
   expect_linked_six(tab)
   tab.reload()
   expect_linked_six(tab)
-  expect copy_link(tab) == link
+  expect copy_link(tab, "Copy a link to this party") == link
   expect saved_party() == mine and tab.stored(:local, "party") == stored
 
   tab.click("Show my party")
@@ -66,7 +62,7 @@ test "any guest's name comes back exactly, and is never before the #" {
   ]
 
   sender = fox_with(names.map(name => "{name} 1990"), browser: "sender")
-  link = copy_link(sender)
+  link = copy_link(sender, "Copy a link to this party")
   expect link.cut('#').0 == fox and not link.contains(":~:")
   tab = open_tab(link)
   for i, name in names {
@@ -165,10 +161,7 @@ test "a link's party that can't be saved stays in the address" {
 }
 
 fn expect_chapter_in_sight(tab: BrowserTab, height: Int) {
-  for part in [role(:tab, "The party"), "Show my party"] {
-    box = tab.bounding_box(part)
-    expect box.y >= 0.0 and box.y + box.height <= F64(height)
-  }
+  for part in [role(:tab, "The party"), "Show my party"] { expect is_in_sight(tab, part, height) }
 }
 
 test "a link to a party opens with its chapter in sight" {

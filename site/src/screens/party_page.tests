@@ -1,4 +1,5 @@
 import test_tabs { BrowserTab, css, open_tab, role, wait }
+import ./any_tab { is_in_sight }
 import ./known_party {
   add, correct, fox_keeping, fox_with, listed, open_party, seats, six, sketched, twelve,
 }
@@ -104,18 +105,12 @@ test "a pair that's pressed opens with its verdict in sight" {
   tab.resize(width, height)
   for number in [1, 66] {
     tab.click(css(pair(number)))
-    verdict = tab.bounding_box(css(".verdict"))
-    expect verdict.y >= 0.0 and verdict.y + verdict.height <= F64(height)
+    expect is_in_sight(tab, css(".verdict"), height)
     tab.click(role(:tab, "The party"))
   }
 }
 
 const ed_and_flo = "Ed and Flo, 4 moons"
-
-fn is_in_sight(tab: BrowserTab, target: Str, height: F64 = 800.0) -> Bool {
-  box = tab.bounding_box(target)
-  box.y >= 0.0 and box.y + box.height <= height
-}
 
 fn phone_reading_ed_and_flo() -> BrowserTab {
   tab = fox_keeping(six)
@@ -126,7 +121,8 @@ fn phone_reading_ed_and_flo() -> BrowserTab {
 
 fn expect_no_jump_to_the_pairs(tab: BrowserTab) {
   tab.click(role(:tab, "The party"))
-  expect is_in_sight(tab, role(:tab, "The party")) and tab.bounding_box(css(".pairs")).y > 800.0
+  expect is_in_sight(tab, role(:tab, "The party"), 800)
+  expect tab.bounding_box(css(".pairs")).y > 800.0
 }
 
 test "going straight back from a pair's reading puts that pair in sight, once" {
@@ -134,7 +130,7 @@ test "going straight back from a pair's reading puts that pair in sight, once" {
   tab = phone_reading_ed_and_flo()
   expect tab.count(css(".verdict .full")) == 4
   tab.click(role(:tab, "The party"))
-  expect is_in_sight(tab, ed_and_flo)
+  expect is_in_sight(tab, ed_and_flo, 800)
   tab.click(role(:tab, each("The years", "Read for two")))
   expect_no_jump_to_the_pairs(tab)
 }
@@ -155,7 +151,7 @@ test "any of twelve guests' pairs is put in sight, by key too, whatever was type
     tab.click(css(pair(number)))
     tab.type("First person’s name", "Max")
     tab.press_in(role(:tab, "Read for two"), "right")
-    expect is_in_sight(tab, css(pair(number)), height: F64(height))
+    expect is_in_sight(tab, css(pair(number)), height)
   }
 }
 
@@ -166,7 +162,7 @@ test "the pair is found after another tab's changes, unless one of the two has g
   add(another, ["Ed 1988"])
   another.click("Remove Ana")
   tab.click(role(:tab, "The party"))
-  expect is_in_sight(tab, "Flo and Ed, 4 moons")
+  expect is_in_sight(tab, "Flo and Ed, 4 moons", 800)
 
   tab.click("Flo and Ed, 4 moons")
   another.click("Remove Flo")

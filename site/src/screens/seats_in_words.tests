@@ -1,5 +1,6 @@
 import random
 import test_tabs { BrowserTab, css, open_tab }
+import ./any_tab { copy_link }
 import ./known_party { add, correct, fox_keeping, fox_with, seats_in_words, six }
 
 with test_tabs
@@ -30,8 +31,7 @@ test "on a phone, guests with similar names can be told apart, in a link too" {
     "Christopher B 1993",
   ])
 
-  mine.click("Copy a link to this party")
-  link = "/?{(mine.copied() else "").cut('?').1 else panic("nothing was copied")}"
+  link = copy_link(mine, "Copy a link to this party")
   for tab in [mine, open_tab(link, browser: "friend")] {
     tab.resize(390, 800)
     expect tab.texts(css(".total")) == ["14 moons in all"]

@@ -1,4 +1,5 @@
 import test_tabs { BrowserTab, css, open_tab, role, wait }
+import ./any_tab { is_in_sight }
 import ./known_party {
   add, correct, fox_keeping, fox_with, listed, offered, open_party, seats, six, sketched, tab_with,
   twelve,
@@ -256,11 +257,11 @@ test "room is made at a full table by removing a guest and skipping them" {
   expect offered(tab) == "Bo" and not tab.is_visible("Skip")
 }
 
-fn expect_offer_in_sight(tab: BrowserTab, height: F64) {
+fn expect_offer_in_sight(tab: BrowserTab, height: Int) {
   for part in [css(".undo-offer"), css(".undo-offer bdi"), "Undo"] {
     box = tab.bounding_box(part)
     expect box.x >= 0.0 and box.x + box.width <= 390.0
-    expect box.y >= 0.0 and box.y + box.height <= height
+    expect is_in_sight(tab, part, height)
   }
 
   for part in ["html", ".undo-offer"] { expect not tab.overflows_horizontally(css(part)) }
@@ -275,7 +276,7 @@ test "on a phone, the offer for a name of thirty letters is in sight, and all of
   correct(tab, "Bo", "name", name)
   tab.click("Remove {name}")
   expect offered(tab) == name
-  expect_offer_in_sight(tab, 800.0)
+  expect_offer_in_sight(tab, 800)
   tab.click("Undo")
   expect listed(tab) == ["Ana 1990", "{name} 1989"] + six[2..]
 }
@@ -287,7 +288,7 @@ test "the offer is brought into sight from the far end of a long list" {
   tab.resize(390, 400)
   for _ in 0..2 {
     tab.press_in(css(".guests li:last-child button:last-child"), "enter")
-    expect_offer_in_sight(tab, 400.0)
+    expect_offer_in_sight(tab, 400)
   }
 }
 
@@ -301,8 +302,7 @@ test "a reason is in sight even if the offer was at the foot of the window" {
   height = (line.y + line.height).to_int_clamped(0, 2000) + 1
   tab.resize(1280, height)
   tab.click("Undo")
-  reason = tab.bounding_box(role(:alert))
-  expect reason.y + reason.height <= F64(height)
+  expect is_in_sight(tab, role(:alert), height)
 }
 
 test "a double click on the last Undo doesn't remove the guest who moves under the pointer" {
@@ -328,7 +328,7 @@ test "Skip fits a phone beside a long name, and a double click skips only one gu
   tab.click("Remove {name}")
   add(tab, ["{name} 2001"])
   tab.click("Undo")
-  expect_offer_in_sight(tab, 800.0)
+  expect_offer_in_sight(tab, 800)
   tab.double_click("Skip")
   expect offered(tab) == "Ana"
 }
