@@ -30,7 +30,7 @@ const fields = [
 
 fn people(tab: BrowserTab) -> List<Text> { fields.map(field => tab.value(field)) }
 
-fn read_for(tab: BrowserTab, typed: [Str]) {
+fn type_people(tab: BrowserTab, typed: [Str]) {
   tab.click(role(:tab, "Read for two"))
   for i, field in fields { tab.type(field, typed[i]) }
 }
@@ -39,7 +39,7 @@ const ana_and_bo = ["1990", "Ana", "1989", "Bo & Jo #2 = 100%"]
 
 fn link_for_ana_and_bo() -> Text {
   tab = open_tab(fox, browser: "sender")
-  read_for(tab, ana_and_bo)
+  type_people(tab, ana_and_bo)
   copy_link(tab, "Copy a link to this reading")
 }
 
@@ -60,7 +60,7 @@ test "any name comes back exactly, and is never before the #" {
     "", " a  b ", "a+b", "%26%2525", "&name2=Eve", "#?/;\\", ":~:text=a", "<\"'`>", "Zoë 龍🐉",
     "..",
   ] {
-    read_for(tab, ["1990", name, "1989", name])
+    type_people(tab, ["1990", name, "1989", name])
     link = copy_link(tab, "Copy a link to this reading")
     expect link.cut('#').0 == fox
     friend = open_tab(link, browser: "friend")
@@ -72,7 +72,7 @@ test "any name comes back exactly, and is never before the #" {
 test "a link shows its own people in a tab that already shows the race" {
   link = link_for_ana_and_bo()
   tab = open_tab(each(fox, "{fox}#year1=1997&name1=Cy&year2=1987&name2=Di", link))
-  read_for(tab, ["2001", "Ed", "2002", "Flo"])
+  type_people(tab, ["2001", "Ed", "2002", "Flo"])
   if each(false, true) { tab.click(css(".grounds li:first-child button")) }
   tab.visit(link)
   expect_ana_and_bo(tab)

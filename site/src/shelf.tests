@@ -3,7 +3,7 @@ import ./screens/known_race
 
 with test_tabs
 
-fn listed(tab: BrowserTab) -> List<Text> {
+fn past_races(tab: BrowserTab) -> List<Text> {
   tab.visit("/")
   tab.texts(css(".past b"))
 }
@@ -11,18 +11,18 @@ fn listed(tab: BrowserTab) -> List<Text> {
 test "a race is listed once, as far as it has got, and can be picked up again" {
   tab = open_tab("/?race=2027-otter-7")
   tab.click("Swim straight on")
-  expect listed(tab) == ["The Otter is at the Reeds"]
+  expect past_races(tab) == ["The Otter is at the Reeds"]
   tab.click(css(".past a"))
   tab.click("Swim straight on")
-  expect listed(tab) == ["The Otter is at the Rapids"]
+  expect past_races(tab) == ["The Otter is at the Rapids"]
 }
 
 test "a race that you finish is kept, and one that you only read is not" {
   tab = open_tab(known_race.finished)
-  expect listed(tab) == []
+  expect past_races(tab) == []
   tab.visit(known_race.last_stretch)
   tab.click("Swim straight on")
-  expect listed(tab) == ["The Otter came 7th"]
+  expect past_races(tab) == ["The Otter came 7th"]
   tab.click(css(".past a"))
   expect tab.is_visible("The Year of the Otter")
 }
@@ -33,19 +33,19 @@ test "two tabs that race at the same time both keep their races" {
   another.click("Swim straight on")
   one.click("Skip ahead")
   one.click("Swim straight on")
-  expect listed(another) == ["The Otter is at the Rapids", "The Fox is at the Reeds"]
+  expect past_races(another) == ["The Otter is at the Rapids", "The Fox is at the Reeds"]
 }
 
 test "the newest twelve are kept, and a saved code that can't be run is passed over" {
   tab = open_tab("/")
   tab.store(:local, "races", `{"codes": ["junk", "2027-bear-7-ride.mouse", "2027-elk-1"]}`)
-  expect listed(tab) == ["The Elk is at the Shallows"]
+  expect past_races(tab) == ["The Elk is at the Shallows"]
   for seed in 0..12 {
     tab.visit("/?race=2027-fox-{seed}")
     tab.click("Swim straight on")
   }
 
-  expect listed(tab) == List.filled(12, "The Fox is at the Reeds")
+  expect past_races(tab) == List.filled(12, "The Fox is at the Reeds")
 }
 
 // The code of a race in which the Fox has swum straight on through some of the six stretches.
@@ -62,8 +62,8 @@ fn swim_on(tab: BrowserTab, code: Str) {
   tab.click("Swim straight on")
 }
 
-fn expect_listed(tab: BrowserTab, codes: [Text]) {
-  expect listed(tab).size == codes.size
+fn expect_past_races(tab: BrowserTab, codes: [Text]) {
+  expect past_races(tab).size == codes.size
   for i, code in codes {
     expect tab.attribute(css(".past li:nth-child({i + 1}) a"), "href") == "?race={code}"
   }
@@ -75,7 +75,7 @@ test "thirteen races that are left after one move don't push an almanac off the 
   for seed in 1..=13 { swim_on(tab, swum(seed, 0)) }
 
   almanac = known_race.finished.replace("/?race=", "")
-  expect_listed(tab, List.filled_by(12, i => swum(13 - i, 1)) + [almanac])
+  expect_past_races(tab, List.filled_by(12, i => swum(13 - i, 1)) + [almanac])
   tab.click(css(".past li:last-child a"))
   expect tab.is_visible("The Year of the Otter")
 }
@@ -84,18 +84,18 @@ test "a race that's finished moves to the top, and only the oldest finished one 
   almanacs = List.filled_by(12, seed => swum(seed, 6))
   (newer, older) = (swum(20, 1), swum(21, 5))
   tab = tab_that_saved(almanacs[..3] + [newer] + almanacs[3..] + [older])
-  expect listed(tab).size == 14
+  expect past_races(tab).size == 14
 
   // It's finished from its last move, though it hasn't been watched to the far bank.
   swim_on(tab, older)
-  expect_listed(tab, [swum(21, 6)] + almanacs[..3] + [newer] + almanacs[3..11])
+  expect_past_races(tab, [swum(21, 6)] + almanacs[..3] + [newer] + almanacs[3..11])
 }
 
 test "a list of twelve that was saved before opens whole, and loses nothing to a new race" {
   codes = List.filled_by(12, seed => swum(seed, if seed % 3 == 0 { 2 } else { 6 }))
   tab = open_tab("/")
   tab.store(:local, "races", `{"codes": ["` + codes.join(`", "`) + `"]}`)
-  expect_listed(tab, codes)
+  expect_past_races(tab, codes)
   swim_on(tab, swum(20, 0))
-  expect_listed(tab, [swum(20, 1)] + codes)
+  expect_past_races(tab, [swum(20, 1)] + codes)
 }

@@ -1,7 +1,8 @@
+// Changes to the party that fail, and above all a "Keep this party" that can't be saved.
 import random
 import test_tabs { BrowserTab, css, open_tab, role }
 import ./any_tab { is_in_sight }
-import ./known_party { add, correct, fox_with, listed, offered, six }
+import ./known_party { add, correct, fox_with, listed, offered, six, tab_with }
 import ./known_race
 
 with test_tabs
@@ -56,6 +57,30 @@ test "a link's party that couldn't be saved is kept once there's room" {
     expect tab.count(role(:alert)) == 0
     reload_party(tab)
   }
+}
+
+test "a link's party that can't be saved stays in the address" {
+  link = "{known_race.fox_finished}#guest=Ana-1990"
+  tab = open_tab(link)
+  tab.set_storage_full(true)
+  tab.click("Keep this party")
+  expect tab.address() == link and tab.count(role(:alert)) == 1
+  tab.set_storage_full(false)
+  tab.reload()
+  tab.click("Keep this party")
+  expect listed(open_tab("/")) == ["Ana 1990"]
+}
+
+test "the offer stands if another tab couldn't save the party that it kept" {
+  tab = tab_with(six)
+  tab.click("Remove Cy")
+  another = open_tab("{known_race.fox_finished}#guest=Zed-2000")
+  another.set_storage_full(true)
+  another.click("Keep this party")
+  another.click("Replace my party")
+  another.close()
+  tab.click("Undo")
+  expect listed(tab) == six
 }
 
 test "guests who couldn't be saved either are left too, until a party is really kept" {

@@ -1,5 +1,5 @@
 import test_tabs { BrowserTab, css, open_tab, role }
-import ./known_party { add, correct, listed, six, tab_with, twelve }
+import ./known_party { add, correct, listed, save_unheard, six, tab_with, twelve }
 import ./known_race
 
 with test_tabs
@@ -82,7 +82,7 @@ test "two tabs that each add a guest both keep them" {
 
 test "a change keeps what another tab saved, even before this one has heard of it" {
   tab = tab_with(["Ana 1990"])
-  tab.store(:local, "party", `{"guests": [{"name": "Bo", "year": 1989}]}`, is_heard: false)
+  save_unheard(tab, ["Bo 1989"])
   add(tab, ["Cy 1994"])
   expect listed(tab) == ["Bo 1989", "Cy 1994"]
 }
@@ -144,7 +144,7 @@ test "a correction is refused if the guest with that name now has another year" 
 
 test "a correction goes by the party as it's saved, even before this tab has heard of it" {
   tab = tab_with(["Ana 1990"])
-  tab.store(:local, "party", `{"guests": [{"name": "Ana", "year": 1961}]}`, is_heard: false)
+  save_unheard(tab, ["Ana 1961"])
   correct(tab, "Ana", "birth year", "1991")
   expect tab.count(role(:alert)) == 1 and listed(tab) == ["Ana 1961"]
 }
@@ -172,7 +172,7 @@ test "a saved party that breaks the rules isn't shown, and a race can still be r
 
 test "a name that another tab has only just taken is refused, with the reason" {
   tab = tab_with(["Ana 1990"])
-  tab.store(:local, "party", `{"guests": [{"name": "Bo", "year": 1989}]}`, is_heard: false)
+  save_unheard(tab, ["Bo 1989"])
   add(tab, ["Bo 1994"])
   expect tab.texts(role(:alert)) == ["Another guest already has that name."]
   expect listed(tab) == ["Bo 1989"]

@@ -7,11 +7,16 @@ pub const six: List<Text> = ["Ana 1990", "Bo 1989", "Cy 1994", "Di 1993", "Ed 19
 pub const twelve: List<Text> =
   six + ["Gus 1991", "Hal 1992", "Ivy 1995", "Jo 1996", "Kit 1997", "Lu 1987"]
 
+fn name_and_year(guest: Str) -> (Text, Text) {
+  (name, year) = guest.cut_last(' ')
+  (name, year else panic("a guest has a year"))
+}
+
 pub fn add(tab: BrowserTab, guests: [Text]) {
   for guest in guests {
-    (name, year) = guest.cut_last(' ')
+    (name, year) = name_and_year(guest)
     tab.type("New guest’s name", name)
-    tab.type("New guest’s birth year", year else panic("a guest has a year"))
+    tab.type("New guest’s birth year", year)
     tab.click("Add guest")
   }
 }
@@ -20,6 +25,14 @@ pub fn correct(tab: BrowserTab, name: Str, field: Str, typed: Str) {
   tab.click("Correct {name}")
   tab.type("Corrected {field}", typed)
   tab.click("Save")
+}
+
+// Another tab saves these guests as the party, and this one hasn't heard of it yet.
+pub fn save_unheard(tab: BrowserTab, guests: [Text]) {
+  written = guests
+    .map(guest => name_and_year(guest))
+    .map(((name, year)) => "\{\"name\": \"{name}\", \"year\": {year}}")
+  tab.store(:local, "party", "\{\"guests\": [{written.join(", ")}]}", is_heard: false)
 }
 
 pub fn listed(tab: BrowserTab) -> List<Text> { tab.texts(css(".guests .who")) }

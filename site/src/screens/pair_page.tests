@@ -5,7 +5,8 @@ import ./known_race
 
 with test_tabs
 
-fn read_for(one: Str, another: Str) -> BrowserTab {
+// A new tab at the Otter's race, with two birth years typed in.
+fn tab_reading(one: Str, another: Str) -> BrowserTab {
   tab = open_tab(known_race.finished)
   tab.click("Read it for two friends")
   expect tab.is_focused("First person’s birth year")
@@ -15,7 +16,7 @@ fn read_for(one: Str, another: Str) -> BrowserTab {
 }
 
 test "two years get a verdict that cites what their animals did" {
-  tab = read_for("1997", "1987")
+  tab = tab_reading("1997", "1987")
   expect tab.texts(css(".sign")) == ["Year of the Otter", "Year of the Elk"]
   expect tab.is_visible("A Proper Feud") and tab.count(css(".moons .full")) == 1
   expect tab.is_visible(
@@ -30,7 +31,7 @@ test "two years get a verdict that cites what their animals did" {
 test "each person is given their own animal's part, whichever is typed first" {
   // Ana is a Bear, and Bo is the Mouse that it tipped off.
   is_swapped = each(false, true)
-  tab = if is_swapped { read_for("1989", "1993") } else { read_for("1993", "1989") }
+  tab = if is_swapped { tab_reading("1989", "1993") } else { tab_reading("1993", "1989") }
   tab.type("First person’s name", if is_swapped { "Bo" } else { " Ana " })
   tab.type("Second person’s name", if is_swapped { "Ana" } else { "Bo" })
   expect tab.is_visible("Sweet, Then Sour")
@@ -74,7 +75,7 @@ test "a heading begins with a capital only if it begins with the almanac's own w
 
 test "a pair who never met are read through a third, who is lit on the wheel" {
   // The Bear tipped off the Mouse, whom the Otter rescued.
-  tab = read_for("1997", "1993")
+  tab = tab_reading("1997", "1993")
   expect tab.is_visible(
     "Nothing passed between the Bear and the Otter, but the Bear betrayed the Otter’s friend, the Mouse."
   )
@@ -83,7 +84,7 @@ test "a pair who never met are read through a third, who is lit on the wheel" {
 }
 
 test "years twelve apart are two of a kind" {
-  tab = read_for("1991", "2003")
+  tab = tab_reading("1991", "2003")
   expect tab.texts(css(".sign")) == ["Year of the Duck", "Year of the Duck"]
   expect tab.is_visible("Two of a Kind") and tab.texts(css(".grounds b")) == ["VII.1"]
   expect tab.texts(css(".grounds p"))
@@ -94,7 +95,7 @@ test "years twelve apart are two of a kind" {
 }
 
 test "a year that's mistyped gets a hint, and takes the old verdict away" {
-  tab = read_for("1997", "1987")
+  tab = tab_reading("1997", "1987")
   expect tab.count(css(".verdict")) == 1
   tab.type("Second person’s birth year", each("87", "19870", "01987", "198x", "-1987", "1987.5"))
   expect tab.texts(css(".sign")) == ["Year of the Otter", "Four digits, like 1994"]
@@ -108,7 +109,7 @@ test "a link with five digits in a year gives no reading, and asks for four" {
 }
 
 test "what was typed is still there after a look at another year" {
-  tab = read_for("1997", "1987")
+  tab = tab_reading("1997", "1987")
   tab.click("Frog, 2031")
   expect tab.is_visible("The Year of the Frog")
   tab.click(role(:tab, "Read for two"))

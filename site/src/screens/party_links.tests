@@ -1,6 +1,6 @@
 import test_tabs { BrowserTab, css, open_blank_tab, open_tab, role }
 import ./any_tab { copy_link, is_in_sight }
-import ./known_party { add, correct, fox_with, listed, seats, six, sketched, twelve }
+import ./known_party { add, correct, fox_with, listed, save_unheard, seats, six, sketched, twelve }
 import ./known_race
 
 with test_tabs
@@ -133,7 +133,7 @@ test "keeping asks nothing if I have no guests" {
 
 test "keeping asks about a guest whom another tab has only just added" {
   tab = open_tab("{fox}#guest=Ana-1990")
-  tab.store(:local, "party", `{"guests": [{"name": "Zed", "year": 2000}]}`, is_heard: false)
+  save_unheard(tab, ["Zed 2000"])
   tab.click("Keep this party")
   expect tab.is_visible("Replace your party?") and saved_party() == ["Zed 2000"]
 }
@@ -147,17 +147,6 @@ test "a question about one link's party is dropped when another link is opened" 
   tab.click("Keep this party")
   tab.click("Replace my party")
   expect saved_party() == ["Bo 1989"]
-}
-
-test "a link's party that can't be saved stays in the address" {
-  tab = open_tab("{fox}#guest=Ana-1990")
-  tab.set_storage_full(true)
-  tab.click("Keep this party")
-  expect tab.address() == "{fox}#guest=Ana-1990" and tab.count(role(:alert)) == 1
-  tab.set_storage_full(false)
-  tab.reload()
-  tab.click("Keep this party")
-  expect saved_party() == ["Ana 1990"]
 }
 
 fn expect_chapter_in_sight(tab: BrowserTab, height: Int) {

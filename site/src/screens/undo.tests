@@ -1,8 +1,8 @@
 import test_tabs { BrowserTab, css, open_tab, role, wait }
 import ./any_tab { is_in_sight }
 import ./known_party {
-  add, correct, fox_keeping, fox_with, listed, offered, open_party, seats, six, sketched, tab_with,
-  twelve,
+  add, correct, fox_keeping, fox_with, listed, offered, open_party, save_unheard, seats, six,
+  sketched, tab_with, twelve,
 }
 import ./known_race
 
@@ -132,9 +132,8 @@ test "keeping a party ends every offer even if it asks nothing, and later remova
   expect listed(tab) == ["Zed 2000"] and offered(tab) is none
 }
 
-fn keep_zed_in_another_tab(is_storage_full: Bool = false) {
+fn keep_zed_in_another_tab() {
   another = open_tab(link_to_zed)
-  another.set_storage_full(is_storage_full)
   another.click("Keep this party")
   another.click("Replace my party")
   another.close()
@@ -155,14 +154,6 @@ test "the offer ends each time that another tab replaces the party" {
   expect offered(tab) is none
 }
 
-test "the offer stands if another tab couldn't save the party that it kept" {
-  tab = tab_with(six)
-  tab.click("Remove Cy")
-  keep_zed_in_another_tab(is_storage_full: true)
-  tab.click("Undo")
-  expect listed(tab) == six
-}
-
 test "each tab undoes its own removals, and keeps the other's changes" {
   (one, another) = (tab_with(six), open_tab("/"))
   one.click("Remove Flo")
@@ -176,24 +167,18 @@ test "each tab undoes its own removals, and keeps the other's changes" {
   expect listed(one) == ["Ana 1990", "Bo 2001"] + six[2..]
 }
 
-// Another tab saves these guests, and this one hasn't heard of it yet.
-fn save_unheard(tab: BrowserTab, guests: [(Str, Int)]) {
-  written = guests.map(((name, year)) => "\{\"name\": \"{name}\", \"year\": {year}}")
-  tab.store(:local, "party", "\{\"guests\": [{written.join(", ")}]}", is_heard: false)
-}
-
 test "a removal and its undoing each go by the party as it's saved at that moment" {
   tab = tab_with(six[..3])
-  save_unheard(tab, [("Bo", 2001), ("Cy", 1994)])
+  save_unheard(tab, ["Bo 2001", "Cy 1994"])
   tab.click("Remove Bo")
-  save_unheard(tab, [("Cy", 1995), ("Di", 1993)])
+  save_unheard(tab, ["Cy 1995", "Di 1993"])
   tab.click("Undo")
   expect listed(tab) == ["Bo 2001", "Cy 1995", "Di 1993"]
 }
 
 test "there's nothing to undo if another tab removed the guest first" {
   tab = tab_with(six[..2])
-  save_unheard(tab, [("Ana", 1990)])
+  save_unheard(tab, ["Ana 1990"])
   tab.click("Remove Bo")
   expect listed(tab) == ["Ana 1990"] and offered(tab) is none
 }
@@ -204,7 +189,7 @@ test "Undo is refused while another guest has the name, and the offer stands" {
   if each(false, true) {
     add(tab, ["Bo 2001"])
   } else {
-    save_unheard(tab, [("Ana", 1990), ("Cy", 1994), ("Bo", 2001)])
+    save_unheard(tab, ["Ana 1990", "Cy 1994", "Bo 2001"])
   }
 
   tab.click("Undo")
