@@ -3,14 +3,13 @@
 // anything but a canvas, so this asks Chromium itself, by its debugging protocol.
 import assert from "node:assert/strict";
 import { readPage } from "./helpers/chromium.mjs";
+import { fox } from "./helpers/page.mjs";
 
-const fox = "?race=2027-fox-18-abandon.boar-swim-rescue.duck-push.boar-rescue.frog-ride.boar";
 const reading = `${fox}#year1=1990&name1=Ana&year2=1989&name2=Bo%20%26%20Jo%20%232%20%3D%20100%25`;
 
 // This runs in the page, and gives null until the reading is there.
-function readColors() {
+function readColors({ all }) {
   if (document.readyState != "complete" || !document.querySelector(".moons")) return null;
-  const all = (selector) => [...document.querySelectorAll(selector)];
   const keyed = (key) => [key.textContent, getComputedStyle(key, "::before").borderTopColor];
   return {
     legend: Object.fromEntries(all(".legend span").map(keyed)),

@@ -3,19 +3,10 @@
 // smaller party.
 import assert from "node:assert/strict";
 import { readPage } from "./helpers/chromium.mjs";
-
-const fox = "?race=2027-fox-18-abandon.boar-swim-rescue.duck-push.boar-rescue.frog-ride.boar";
+import { fox } from "./helpers/page.mjs";
 
 // This runs in the page, and gives null until the link's party is there.
-async function keepWithNoRoom(link) {
-  const all = (selector) => [...document.querySelectorAll(selector)];
-  const texts = (selector) => all(selector).map((it) => it.textContent);
-  const drawn = () => new Promise((done) => requestAnimationFrame(() => setTimeout(done)));
-  const press = async (label) => {
-    all("button").find((it) => (it.ariaLabel ?? it.textContent) == label).click();
-    await drawn();
-  };
-
+async function keepWithNoRoom({ all, texts, drawn, press }, link) {
   const keep = async () => {
     await press("Keep this party");
     await press("Replace my party");
@@ -63,8 +54,7 @@ async function keepWithNoRoom(link) {
 // The second party would fit in place of mine, but leaves no room to tell the other tabs.
 for (const linked of [["Di", "Ed", "Flo", "Gus"], ["Di", "Flo"]]) {
   const link = linked.map((name) => `guest=${name}-1993`).join("&");
-  const read = `() => (${keepWithNoRoom})("${link}")`;
-  const { alerts, tries, ...found } = await readPage(`${fox}#guest=Ana-1990&guest=Bo-1989&guest=Cy-1994`, read);
+  const { alerts, tries, ...found } = await readPage(`${fox}#guest=Ana-1990&guest=Bo-1989&guest=Cy-1994`, keepWithNoRoom, link);
 
   // However much room there is, all of it is saved or none.
   assert.deepEqual(tries.pop(), { isKept: true, changed: ["party", "party-replacements"] });

@@ -2,12 +2,10 @@
 // Checks that no style changes the capitals in a name. A page test only sees the text as it's written.
 import assert from "node:assert/strict";
 import { readPage } from "./helpers/chromium.mjs";
-
-const fox = "?race=2027-fox-18-abandon.boar-swim-rescue.duck-push.boar-rescue.frog-ride.boar";
+import { fox } from "./helpers/page.mjs";
 
 // This runs in the page, and gives null until the link's party is there.
-async function readCapitals() {
-  const all = (selector) => [...document.querySelectorAll(selector)];
+async function readCapitals({ all, press }) {
   const isRestyled = (it) =>
     [null, "::first-letter"]
       .map((part) => getComputedStyle(it, part))
@@ -15,9 +13,8 @@ async function readCapitals() {
 
   if (all(".seat").length == 0) return null;
   const screens = [];
-  for (const label of ["Keep this party", "Remove zq4", "zq1 and zq2", "Run a new race"]) {
-    all("button, a").find((it) => (it.ariaLabel ?? it.textContent).startsWith(label)).click();
-    await new Promise((drawn) => requestAnimationFrame(() => setTimeout(drawn)));
+  for (const label of ["Keep this party", "Remove zq4", "zq1 and zq2, 4 moons", "Run a new race"]) {
+    await press(label);
     const named = all("body *").filter((it) => /zq\d/i.test(it.value || it.textContent));
     screens.push({ label, named: named.length, restyled: named.filter(isRestyled).map((it) => it.outerHTML) });
   }

@@ -7,6 +7,7 @@ import { createServer } from "node:http";
 import { tmpdir } from "node:os";
 import { extname, join } from "node:path";
 import { setTimeout as sleep } from "node:timers/promises";
+import { pageTools } from "./page.mjs";
 
 async function serve(site) {
   const types = { ".html": "text/html", ".css": "text/css", ".js": "text/javascript", ".mjs": "text/javascript" };
@@ -43,8 +44,9 @@ function connect(chromium) {
   };
 }
 
-// Opens the address, and runs `read` in the page until it gives something other than null.
-export async function readPage(address, read) {
+// Opens the address, and runs `read` in the page until it gives something other than null. It's
+// passed the page's tools, and then `values`.
+export async function readPage(address, read, ...values) {
   const server = await serve(process.env.SITE);
   server.unref();
   const profile = mkdtempSync(join(tmpdir(), "chromium-"));
@@ -66,12 +68,12 @@ export async function readPage(address, read) {
     const { targetId } = await send("Target.createTarget", { url: "about:blank" });
     const { sessionId } = await send("Target.attachToTarget", { targetId, flatten: true });
     await send("Page.navigate", { url: `http://127.0.0.1:${server.address().port}/${address}` }, sessionId);
+    const expression = `(${read})((${pageTools})(), ...${JSON.stringify(values)})`;
     let found = null;
     for (let tries = 0; !found; tries++) {
       assert.ok(tries < 600, "what was wanted never appeared");
       await sleep(100);
-      const question = { expression: `(${read})()`, returnByValue: true, awaitPromise: true };
-      const answer = await send("Runtime.evaluate", question, sessionId);
+      const answer = await send("Runtime.evaluate", { expression, returnByValue: true, awaitPromise: true }, sessionId);
       found = answer.result.value;
     }
 
