@@ -1,5 +1,5 @@
 import test_tabs { BrowserTab, css, open_tab, role, wait }
-import ./screens/any_tab { copy_link, is_in_sight }
+import ./screens/any_tab { chapter_shown, copy_link, is_in_sight, lit_animals }
 import ./screens/known_race
 
 with test_tabs
@@ -98,6 +98,35 @@ test "an old link still opens, unless there are people after its #" {
   expect people(tab) == ["1997", "", "1987", ""]
   tab.back()
   expect people(tab) == ["1990", "Ana", "1993", "Bo"]
+}
+
+test "a link with only the first person opens at Read for two, with no verdict" {
+  tab = open_tab("{fox}#year1=1990&name1=Ana")
+  expect chapter_shown(tab) == "Read for two" and tab.count(css(".verdict")) == 0
+  expect lit_animals(tab) == ["Fox"]
+}
+
+test "a link with only the second person opens at The years, and still fills them in" {
+  tab = open_tab("{fox}#year2=1989&name2=Bo")
+  expect chapter_shown(tab) == "The years"
+  tab.click(role(:tab, "Read for two"))
+  expect people(tab) == ["", "", "1989", "Bo"] and lit_animals(tab) == ["Boar"]
+}
+
+test "a link with a party and two people opens at the party, and has the reading too" {
+  tab = open_tab("{fox}#guest=Cy-1994&year1=1990&name1=Ana&year2=1989&name2=Bo")
+  expect chapter_shown(tab) == "The party" and tab.texts(css(".sketch header h3")) == ["Cy"]
+  tab.click(role(:tab, "Read for two"))
+  expect people(tab) == ["1990", "Ana", "1989", "Bo"] and tab.is_visible("Broken and Mended")
+}
+
+test "a reading's link spells a space as %20, and a party's as +" {
+  tab = open_tab("{fox}#guest=Jo%20%26%20Zo%C3%AB%2B-1990&guest=Bo-1989")
+  expect copy_link(tab, "Copy a link to this party")
+    == "{fox}#guest=Jo+%26+Zo%C3%AB%2B-1990&guest=Bo-1989"
+  tab.click(css(".pairs button"))
+  expect copy_link(tab, "Copy a link to this reading")
+    == "{fox}#year1=1990&name1=Jo%20%26%20Zo%C3%AB%2B&year2=1989&name2=Bo"
 }
 
 test "a link to the almanac gives away nobody's name or year" {

@@ -1,5 +1,6 @@
 import test_tabs { BrowserTab, css, open_tab, role, wait }
 import ../rules/animals { Animal }
+import ./any_tab { lit_animals }
 import ./known_race
 
 with test_tabs
@@ -105,4 +106,15 @@ test "every pair that met has a thread, and only those that parted badly are bit
 
   expect tab.texts(css(".legend .bitter")) == ["parted badly"]
   expect tab.texts(css(".legend .warm")) == ["parted as friends"]
+}
+
+test "a party lights its animals and the threads between them, and the race lights every thread" {
+  tab = open_tab("{known_race.fox_finished}#guest=Ana-1990&guest=Bo-1989&guest=Cy-1994")
+  expect lit_animals(tab) == ["Frog", "Boar", "Fox"] and tab.count(css(".thread.lit")) == 3
+  for pair in ["frog-boar", "fox-frog", "boar-fox"] {
+    expect tab.count(css(".thread.lit[data-pair={pair}]")) == 1
+  }
+
+  tab.click(role(:tab, "The race"))
+  expect lit_animals(tab) == [] and tab.count(css(".thread.lit")) == 15
 }

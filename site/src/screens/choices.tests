@@ -45,6 +45,14 @@ test "picking an animal shows all that can be done with it, and why not the rest
   expect tab.is_visible("Ride the Elk")
 }
 
+test "picking the same animal again, or your own, shows everyone" {
+  tab = open_tab(start)
+  pick(tab, "hare")
+  expect tab.is_visible("Show everyone") and not tab.is_visible("Swim straight on")
+  pick(tab, each("hare", "otter"))
+  expect tab.is_visible("Swim straight on") and not tab.is_visible("Show everyone")
+}
+
 test "an animal that you left behind remembers it" {
   tab = open_tab(start)
   pick(tab, "bear")

@@ -95,6 +95,22 @@ test "guests who couldn't be saved either are left too, until a party is really 
   expect listed(tab) == six[..1] and tab.count(role(:alert)) == 0
 }
 
+test "a guest who can't be saved is listed with a notice, and is lost unless a later save works" {
+  tab = tab_with(["Ana 1990"])
+  tab.set_storage_full(true)
+  add(tab, ["Bo 1989"])
+  expect listed(tab) == six[..2] and tab.has_text(role(:alert), "be saved")
+
+  is_saved_later = each(false, true)
+  if is_saved_later {
+    tab.set_storage_full(false)
+    add(tab, ["Cy 1994"])
+  }
+
+  tab.reload()
+  expect listed(tab) == if is_saved_later { six[..3] } else { six[..1] }
+}
+
 test "keeping a party puts aside a saved one that can't be read" {
   tab = open_tab(link_to_four)
   tab.store(:local, "party", `{"guests": [`, is_heard: each(false, true))

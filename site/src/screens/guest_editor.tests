@@ -34,6 +34,41 @@ test "a refusal says why, and keeps what was typed" {
   expect tab.count(role(:alert)) == 0 and listed(tab) == six + ["Gus 1991"]
 }
 
+test "of several mistakes, a full table is named first, then the name, then the year" {
+  tab = tab_with(["Ana 1990"])
+  for (name, reason) in [
+    ("", "A guest needs a name."),
+    ("G".repeat(31), "A name can have thirty characters at most."),
+    ("Ana", "A birth year has four digits, like 1994."),
+  ] {
+    add(tab, ["{name} 199"])
+    expect tab.texts(role(:alert)) == [reason]
+  }
+
+  add(tab, twelve[1..] + [" 199"])
+  expect tab.texts(role(:alert)) == ["The table seats twelve at most. Remove a guest to make room."]
+}
+
+test "a correction says that its guest has gone, before it says that the year is mistyped" {
+  (one, another) = (tab_with(["Ana 1990"]), open_tab("/"))
+  one.click("Correct Ana")
+  one.type("Corrected birth year", "199")
+  another.click("Remove Ana")
+  one.click("Save")
+  expect one.texts(role(:alert)) == ["This guest has been changed or removed in another tab."]
+}
+
+test "the reason for not adding shows just while the party is as it was, but a correction's stays" {
+  (one, another) = (tab_with(["Ana 1990", " 1989"]), open_tab("/"))
+  correct(one, "Ana", "birth year", "199")
+  (no_name, bad_year) = ("A guest needs a name.", "A birth year has four digits, like 1994.")
+  expect one.texts(role(:alert)) == [no_name, bad_year]
+  add(another, ["Bo 1989"])
+  expect one.texts(role(:alert)) == [bad_year]
+  another.click("Remove Bo")
+  expect one.texts(role(:alert)) == [no_name, bad_year]
+}
+
 test "a year of more or fewer than four digits is refused, in adding and in correcting" {
   year = each("199", "01990", "0000001991")
   tab = tab_with(["Ana 1990", "Bo {year}"])

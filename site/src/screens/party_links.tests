@@ -107,6 +107,16 @@ test "a link's party is damaged if a year has zeros before its four digits" {
   expect tab.has_text(role(:alert), "This link’s party is damaged")
 }
 
+test "a link's guest is trimmed and may have a hyphen, and other fields are passed over" {
+  tab = open_tab("{fox}#guest=%20Mary-Jane%20-1990&utm=x")
+  expect tab.texts(css(".sketch header h3")) == ["Mary-Jane"]
+  expect tab.texts(css(".sketch .sign")) == ["1990 · Year of the Fox"]
+}
+
+test "a link's party is damaged if its one guest is blank" {
+  expect open_tab("{fox}#guest=").has_text(role(:alert), "This link’s party is damaged")
+}
+
 test "keeping a link's party asks first, and from then on it's mine" {
   tab = open_tab("/")
   add(tab, ["Zed 2000"])

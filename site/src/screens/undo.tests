@@ -215,6 +215,18 @@ test "Undo is refused while the table is full, and the offer stands" {
   expect listed(tab) == twelve and tab.count(role(:alert)) == 0
 }
 
+test "Skip stays while the party changes, and goes on leaving the list" {
+  tab = fox_with(six[..3])
+  tab.click("Remove Bo")
+  add(tab, ["Bo 2001"])
+  tab.click("Undo")
+  add(tab, ["Di 1993"])
+  expect tab.is_visible("Skip") and tab.count(role(:alert)) == 0
+  tab.click(role(:tab, "The years"))
+  tab.click(role(:tab, "The party"))
+  expect offered(tab) == "Bo" and not tab.is_visible("Skip")
+}
+
 test "a removal that can't be undone can be skipped, to reach the one before" {
   tab = tab_with(six)
   tab.click("Remove Bo")
