@@ -27,6 +27,7 @@ h1, h2, h3 { font-weight: 500; }
 .second:hover { border-color: var(--gold); }
 button.primary { background: var(--gold); color: #2a2036; font-weight: 600; }
 button.primary:hover { background: #ffdb8a; }
+.buttons { display: flex; flex-wrap: wrap; justify-content: center; gap: 0.5rem; margin: 1rem 0 0; }
 
 /* A notice may hold a whole link. */
 .toast > span { max-height: 40dvh; overflow-y: auto; overflow-wrap: anywhere; }

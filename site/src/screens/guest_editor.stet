@@ -2,6 +2,7 @@
 import icons { Icon }
 import widgets/dialog
 import ../guest_list
+import ../removals
 import ../rules/party { Guest, Obstacle, Party, Refusal, Removal }
 import ../rules/person { Person }
 import ../words/parties
@@ -17,7 +18,7 @@ pub view GuestEditor() {
   <div class="guest-editor" tabindex="-1">
     // This is over the list, so that "Undo" stays under the pointer as the guests come back.
     <div aria-live="polite">
-      if guest_list.latest_removal is some(removal) { <UndoOffer removal={removal}/> }
+      if removals.latest is some(removal) { <UndoOffer removal={removal}/> }
     </div>
     if not guest_list.mine.guests.is_empty() {
       <ol class="guests" aria-label="Guests">
@@ -62,9 +63,7 @@ view UndoOffer(removal: Removal) {
     // Without this, a refused removal would block those before it, and whoever was removed to
     // make room would be the first to come back. The key stops a double click from skipping two.
     if @obstacle is not none {
-      <button class="second" key={removal} on.click={guest_list.drop_latest_removal()}>
-        "Skip"
-      </button>
+      <button class="second" key={removal} on.click={removals.drop_latest()}>"Skip"</button>
     }
     <button class="second" on.click={undo()}>"Undo"</button>
     if @obstacle is some(found) and @refused == (guest_list.mine, removal) {

@@ -1,8 +1,5 @@
 h2 { margin: 0 0 0.7rem; font-size: clamp(1.4rem, 4vw, 1.7rem); text-align: center; }
 .invitation { margin: 0 0 1rem; color: var(--haze); font-size: 1.15rem; font-style: italic; text-align: center; text-wrap: balance; }
-.notice { margin: 0; font-size: 1.15rem; font-style: italic; text-align: center; text-wrap: balance; }
-.notice[role="alert"] { color: var(--cruel); }
-.buttons { display: flex; flex-wrap: wrap; justify-content: center; gap: 0.5rem; margin: 1rem 0 0; }
 .part { margin-top: 1.2rem; padding-top: 1rem; border-top: 1px solid var(--edge); }
 
 .total { margin: 0.9rem 0 0; font-size: 1.15rem; font-style: italic; text-align: center; }

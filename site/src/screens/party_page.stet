@@ -1,5 +1,4 @@
 // The almanac's reading for a whole party.
-import widgets/dialog
 import ../art/faces { Portrait }
 import ../art/moons { Moons }
 import ../art/round_table { RoundTable }
@@ -13,6 +12,7 @@ import ../sharing
 import ../words/horoscopes
 import ../words/parties
 import ./guest_editor { GuestEditor }
+import ./link_notice { LinkNotice }
 import ./year_page { TraitEntry }
 
 // The party is the player's own or a link's, and is none if the link's is damaged.
@@ -36,38 +36,6 @@ view OwnParty() {
     </p>
   }
   <GuestEditor/>
-}
-
-view LinkNotice(party: Party?) {
-  var outcome: guest_list.Outcome? = none
-
-  action keep(linked: Party) {
-    skip if running
-
-    @outcome = none
-    @outcome = await guest_list.keep(linked)
-    if @outcome == :kept { sharing.leave_linked_party() }
-  }
-
-  if party is none {
-    <p class="notice" role="alert">
-      "This link’s party is damaged, so it can’t be shown. Ask for the link again."
-    </p>
-  } else {
-    <p class="notice">"This party came by link. Your own hasn’t been changed."</p>
-  }
-  if @outcome == :unsaved {
-    <p class="notice" role="alert">
-      "This party couldn’t be saved, because the browser’s storage is full or blocked."
-    </p>
-  }
-  <p class="buttons">
-    if party is some(linked) {
-      <button class="primary" on.click={keep(linked)}>"Keep this party"</button>
-    }
-    <button class="second" on.click={sharing.leave_linked_party()}>"Show my party"</button>
-  </p>
-  <dialog.ConfirmDialog/>
 }
 
 view PartyReading(almanac: Almanac, party: Party, on.cite: Int, on.pair: (Guest, Guest)) {

@@ -154,6 +154,21 @@ test "the offer ends each time that another tab replaces the party" {
   expect offered(tab) is none
 }
 
+test "the count of replacements goes on from what's saved, and only a new count ends the offer" {
+  tab = fox_with(six)
+  tab.store(:local, "party-replacements", "7")
+  tab.reload()
+  tab.click(role(:tab, "The party"))
+  tab.click("Remove Cy")
+  tab.store(:local, "party-replacements", "7")
+  tab.hide()
+  tab.show()
+  expect offered(tab) == "Cy"
+
+  keep_zed_in_another_tab()
+  expect offered(tab) is none and tab.stored(:local, "party-replacements") == "8"
+}
+
 test "each tab undoes its own removals, and keeps the other's changes" {
   (one, another) = (tab_with(six), open_tab("/"))
   one.click("Remove Flo")
