@@ -39,6 +39,6 @@ pub fn start(hero: Animal) {
 pub fn play(move: Move) {
   so_far = @tale else return
   longer = Tale { ..so_far, moves: so_far.moves + [move] }
-  shelf.keep(longer, so_far)
+  shelf.put(longer, so_far)
   router.replace(link_to(longer))
 }

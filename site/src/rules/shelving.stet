@@ -1,4 +1,4 @@
-// Which of the races that were run in this browser are kept.
+// Which of the races that were run in this browser stay on its shelf.
 
 // There's this much room for finished races, and as much again for unfinished ones.
 const room = 12
@@ -12,7 +12,7 @@ spec fn unfinished(entries: [Entry]) -> [Entry] { entries.filter(entry => not en
 spec fn newest_twelve(entries: [Entry]) -> [Entry] { entries[..min(12, entries.size)] }
 
 // Both lists have the newest race first.
-pub fn kept(entries: [Entry]) -> List<Entry> {
+pub fn shelved(entries: [Entry]) -> List<Entry> {
   claim finished(result) == newest_twelve(finished(entries))
   claim unfinished(result) == newest_twelve(unfinished(entries))
 
@@ -27,5 +27,5 @@ pub fn kept(entries: [Entry]) -> List<Entry> {
 // An unfinished race never pushes a finished one off the list.
 pub proof fn an_unfinished_race_costs_no_almanac(entries: [Entry]) {
   require entries.size > 0 and not entries[0].is_finished
-  claim finished(kept(entries)) == finished(kept(entries[1..]))
+  claim finished(shelved(entries)) == finished(shelved(entries[1..]))
 }
