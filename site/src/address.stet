@@ -42,3 +42,8 @@ pub fn play(move: Move) {
   shelf.put(longer, so_far)
   router.replace(link_to(longer))
 }
+
+// Leaves only the race in the address, so that a reload doesn't bring back a link's guests.
+pub fn drop_people() {
+  if @tale is some(tale) { router.replace(link_to(tale)) }
+}

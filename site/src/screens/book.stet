@@ -1,12 +1,12 @@
 // The almanac, with the wheel of years beside its pages.
 import widgets/tabs
 import ../art/wheel { Wheel }
-import ../guest_list
+import ../on_show
+import ../opened_link
 import ../rules/almanac { Almanac }
 import ../rules/animals { Animal }
 import ../rules/party { Guest }
 import ../rules/person { pair_of }
-import ../sharing
 import ./chronicle_page { ChroniclePage }
 import ./pair_page { PairPage }
 import ./party_page { PartyPage }
@@ -21,9 +21,9 @@ table Chapter | title: Str {
 }
 
 pub view Book(almanac: Almanac, hero: Animal) {
-  var one = sharing.linked_people().0
-  var another = sharing.linked_people().1
-  var chapter = if sharing.has_linked_party {
+  var one = opened_link.people_to_read().0
+  var another = opened_link.people_to_read().1
+  var chapter = if opened_link.has_party {
     Chapter.party
   } else if @one.year.is_empty() {
     Chapter.years
@@ -39,8 +39,7 @@ pub view Book(almanac: Almanac, hero: Animal) {
 
   live signs = [@one, @another].filter_map(it => it.animal(almanac.cycle))
   live pair = pair_of(almanac, @one, @another)
-  live party = if sharing.has_linked_party { sharing.linked_party } else { some(guest_list.mine) }
-  live guest_signs = (@party?.guests else []).map(guest => almanac.cycle.animal_of(guest.year))
+  live guest_signs = on_show.party.guests.map(guest => almanac.cycle.animal_of(guest.year))
   live lit: List<Animal> = match @chapter {
     :years => [@shown]
     :pair => if @pair is some(found) { found.verdict.cast() } else { @signs }
@@ -71,7 +70,7 @@ pub view Book(almanac: Almanac, hero: Animal) {
     await next_draw()
 
     // The party may have been changed elsewhere since, so the two are looked for by name.
-    guests = @party?.guests else return
+    guests = on_show.party.guests
     i = guests.find_where(guest => guest.name == first) else return
     j = guests.find_where(guest => guest.name == second) else return
     Window.scroll_into_view("pair-{min(i, j)}-{max(i, j)}")
@@ -136,7 +135,6 @@ pub view Book(almanac: Almanac, hero: Animal) {
           />
           :party => <PartyPage
             almanac={almanac}
-            party={@party}
             on.cite={@cited = value}
             on.pair={read_for(value.0, value.1)}
           />

@@ -3,6 +3,7 @@ import ../art/faces { Portrait }
 import ../art/moons { Moons }
 import ../art/round_table { RoundTable }
 import ../guest_list
+import ../on_show
 import ../rules/almanac { Almanac }
 import ../rules/chart { Chart }
 import ../rules/gathering { Sketch }
@@ -12,16 +13,19 @@ import ../sharing
 import ../words/horoscopes
 import ../words/parties
 import ./guest_editor { GuestEditor }
-import ./link_notice { LinkNotice }
+import ./link_notice { DamagedLinkNotice, LinkNotice }
 import ./year_page { TraitEntry }
 
-// The party is the player's own or a link's, and is none if the link's is damaged.
-pub view PartyPage(almanac: Almanac, party: Party?, on.cite: Int, on.pair: (Guest, Guest)) {
-  if sharing.has_linked_party { <LinkNotice party={party}/> } else { <OwnParty/> }
-  if party is some(shown) and not shown.guests.is_empty() {
+pub view PartyPage(almanac: Almanac, on.cite: Int, on.pair: (Guest, Guest)) {
+  match on_show.source {
+    :mine => <OwnParty/>
+    :link(party) => <LinkNotice party={party}/>
+    :damaged_link => <DamagedLinkNotice/>
+  }
+  if not on_show.party.guests.is_empty() {
     <PartyReading
       almanac={almanac}
-      party={shown}
+      party={on_show.party}
       on.cite={on.cite(value)}
       on.pair={on.pair(value)}
     />
