@@ -9,7 +9,7 @@ import ../rules/party { Guest }
 import ../rules/person { pair_of }
 import ./chronicle_page { ChroniclePage }
 import ./pair_page { PairPage }
-import ./party_page { PartyPage }
+import ./party_page { Bookmark, PartyPage }
 import ./replay { Replay }
 import ./year_page { YearPage }
 
@@ -34,8 +34,8 @@ pub view Book(almanac: Almanac, hero: Animal) {
   var shown = hero
   var cited: Int? = none
 
-  // The names of the pair that was pressed in "The party", until "Read for two" is left.
-  var pressed: (Text, Text)? = none
+  // "The party" leaves this here while its pair is read. Any other chapter loses the place.
+  var bookmark: Bookmark? = none
 
   live signs = [@one, @another].filter_map(it => it.animal(almanac.cycle))
   live pair = pair_of(almanac, @one, @another)
@@ -58,22 +58,8 @@ pub view Book(almanac: Almanac, hero: Animal) {
   }
 
   fn turn_to(next: Chapter) {
-    if next == :party and @pressed is some((first, second)) { show_pair(first, second) }
-    if next != :pair { @pressed = none }
+    if next is :years | :race { @bookmark = none }
     @chapter = next
-  }
-
-  action show_pair(first: Text, second: Text) {
-    restart if running
-
-    // An arrow key moves the focus to the chapter's tab, which would scroll the page back to it.
-    await next_draw()
-
-    // The party may have been changed elsewhere since, so the two are looked for by name.
-    guests = on_show.party.guests
-    i = guests.find_where(guest => guest.name == first) else return
-    j = guests.find_where(guest => guest.name == second) else return
-    Window.scroll_into_view("pair-{min(i, j)}-{max(i, j)}")
   }
 
   fn turn_to_year(animal: Animal) {
@@ -88,7 +74,6 @@ pub view Book(almanac: Almanac, hero: Animal) {
 
   fn read_for(first: Guest, second: Guest) {
     (@one, @another) = (first.person(), second.person())
-    @pressed = (first.name, second.name)
     turn_to(:pair)
     Window.scroll_into_view("verdict")
   }
@@ -135,6 +120,7 @@ pub view Book(almanac: Almanac, hero: Animal) {
           />
           :party => <PartyPage
             almanac={almanac}
+            bookmark={edit @bookmark}
             on.cite={@cited = value}
             on.pair={read_for(value.0, value.1)}
           />

@@ -16,7 +16,32 @@ import ./guest_editor { GuestEditor }
 import ./link_notice { DamagedLinkNotice, LinkNotice }
 import ./year_page { TraitEntry }
 
-pub view PartyPage(almanac: Almanac, on.cite: Int, on.pair: (Guest, Guest)) {
+// The pair that was pressed. The party may be changed elsewhere meanwhile, so this has their names.
+pub type Bookmark { one: Text, another: Text }
+
+// Pressing a pair leaves a bookmark, and a page that's opened with one puts that pair in sight.
+pub view PartyPage(
+  almanac: Almanac,
+  edit bookmark: Bookmark?,
+  on.cite: Int,
+  on.pair: (Guest, Guest),
+) {
+  task go_to_bookmark {
+    marked = @bookmark.take() else return
+
+    // An arrow key moves the focus to the chapter's tab, which would scroll the page back to it.
+    await next_draw()
+
+    i = on_show.party.guests.find_where(guest => guest.name == marked.one) else return
+    j = on_show.party.guests.find_where(guest => guest.name == marked.another) else return
+    Window.scroll_into_view(pair_id(i, j))
+  }
+
+  fn open_pair(one: Guest, another: Guest) {
+    @bookmark = Bookmark { one: one.name, another: another.name }
+    on.pair((one, another))
+  }
+
   match on_show.source {
     :mine => <OwnParty/>
     :link(party) => <LinkNotice party={party}/>
@@ -27,7 +52,7 @@ pub view PartyPage(almanac: Almanac, on.cite: Int, on.pair: (Guest, Guest)) {
       almanac={almanac}
       party={on_show.party}
       on.cite={on.cite(value)}
-      on.pair={on.pair(value)}
+      on.pair={open_pair(value.0, value.1)}
     />
   }
 }
@@ -100,6 +125,9 @@ view GuestEntry(almanac: Almanac, sketch: Sketch, on.cite: Int) {
   </article>
 }
 
+// The id of the button for the guests at two places in the party.
+fn pair_id(i: Int, j: Int) -> HtmlName { "pair-{min(i, j)}-{max(i, j)}" }
+
 view Pairs(guests: List<Guest>, chart: Chart, on.pair: (Guest, Guest)) {
   <section class="part">
     <h2>"The pairs"</h2>
@@ -110,7 +138,7 @@ view Pairs(guests: List<Guest>, chart: Chart, on.pair: (Guest, Guest)) {
           moons = chart.moons[i][j]
           <li>
             <button
-              id="pair-{i}-{j}"
+              id={pair_id(i, j)}
               class="plain"
               aria-label={parties.pair_with_moons(one.name, another.name, moons)}
               on.click={on.pair((one, another))}
