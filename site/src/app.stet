@@ -5,7 +5,7 @@ import ./address
 import ./guest_list
 import ./rules/almanac { Almanac }
 import ./rules/race { Race }
-import ./screens/book { Book }
+import ./screens/book_at_link { BookAtLink }
 import ./screens/crossing { Crossing }
 import ./screens/near_bank { NearBank }
 import ./sharing { BrowserCopier, Copier }
@@ -49,7 +49,7 @@ view Story(race: Race, almanac: Almanac?) {
     }
   </header>
   if @is_reading and almanac is some(book) {
-    <Book key={address.code} almanac={book} hero={race.hero}/>
+    <BookAtLink key={address.code} almanac={book} hero={race.hero}/>
   } else {
     <Crossing
       race={race}

@@ -1,11 +1,5 @@
 .book { display: grid; grid-template-columns: minmax(0, 1fr) minmax(0, 1.05fr); gap: 2.5rem; align-items: start; max-width: 82rem; margin: auto; padding: 0.3rem 1.2rem 2rem; }
 
-.frontispiece { position: sticky; top: 0.8rem; width: min(100%, max(22rem, 100dvh - 11rem)); margin-inline: auto; text-align: center; }
-h1 { margin: 0 0 0.7rem; color: var(--gold); font-size: 2rem; outline: none; }
-.legend { display: flex; justify-content: center; gap: 1.5rem; margin: 0.7rem 0 0; color: var(--haze); font-size: 0.85rem; }
-.legend span::before { content: ""; display: inline-block; width: 1.6rem; margin-inline-end: 0.4rem; border-top: 2px solid var(--kind); vertical-align: middle; }
-.legend .bitter::before { border-top: 2px dashed var(--cruel); }
-
 .pages { scroll-margin-top: 0.5rem; }
 .pages :global([role="tablist"]) { gap: 0.2rem; margin: 0; padding: 0 0.8rem; border: 0; box-shadow: none; }
 .pages :global([role="tab"]) { padding: 0.5rem 1rem; border: 0; border-radius: 0.6rem 0.6rem 0 0; background: var(--dusk); box-shadow: none; color: var(--moonlight); }
@@ -21,7 +15,6 @@ h1 { margin: 0 0 0.7rem; color: var(--gold); font-size: 2rem; outline: none; }
 
 @media (max-width: 54rem) {
   .book { grid-template-columns: minmax(0, 1fr); gap: 1rem; padding-inline: 0.7rem; }
-  .frontispiece { position: static; width: min(100%, 30rem); }
   .paper { padding-inline: 1.1rem; }
 }
 

@@ -1,61 +1,29 @@
 // The almanac, with the wheel of years beside its pages.
 import widgets/tabs
-import ../art/wheel { Wheel }
-import ../on_show
-import ../opened_link
 import ../rules/almanac { Almanac }
 import ../rules/animals { Animal }
 import ../rules/party { Guest }
-import ../rules/person { pair_of }
+import ../rules/person { Person, pair_of }
+import ./chapter { Chapter }
 import ./chronicle_page { ChroniclePage }
+import ./frontispiece { Frontispiece }
 import ./pair_page { PairPage }
 import ./party_page { Bookmark, PartyPage }
 import ./replay { Replay }
 import ./year_page { YearPage }
 
-table Chapter | title: Str {
-  years       | "The years"
-  pair        | "Read for two"
-  party       | "The party"
-  race        | "The race"
-}
-
-pub view Book(almanac: Almanac, hero: Animal) {
-  var one = opened_link.people_to_read().0
-  var another = opened_link.people_to_read().1
-  var chapter = if opened_link.has_party {
-    Chapter.party
-  } else if @one.year.is_empty() {
-    Chapter.years
-  } else {
-    Chapter.pair
-  }
-
+// `opens_at` and `people` only say how it begins.
+pub view Book(almanac: Almanac, hero: Animal, opens_at: Chapter, people: (Person, Person)) {
+  var chapter = opens_at
+  var one = people.0
+  var another = people.1
   var shown = hero
   var cited: Int? = none
 
   // "The party" leaves this here while its pair is read. Any other chapter loses the place.
   var bookmark: Bookmark? = none
 
-  live signs = [@one, @another].filter_map(it => it.animal(almanac.cycle))
   live pair = pair_of(almanac, @one, @another)
-  live guest_signs = on_show.party.guests.map(guest => almanac.cycle.animal_of(guest.year))
-  live lit: List<Animal> = match @chapter {
-    :years => [@shown]
-    :pair => if @pair is some(found) { found.verdict.cast() } else { @signs }
-    :party => Animal.all.filter(animal => @guest_signs.has(animal))
-    :race => []
-  }
-
-  // A link opens at its party or its verdict, which on a phone are below the wheel.
-  task show_what_is_linked {
-    await next_draw()
-    if @chapter == :party {
-      Window.scroll_to("pages")
-    } else if @pair is not none {
-      Window.scroll_into_view("verdict")
-    }
-  }
 
   fn turn_to(next: Chapter) {
     if next is :years | :race { @bookmark = none }
@@ -69,24 +37,24 @@ pub view Book(almanac: Almanac, hero: Animal) {
 
   fn turn_to_pair() {
     turn_to(:pair)
-    Window.focus("first-year")
+    pair_page.focus_first_year()
   }
 
   fn read_for(first: Guest, second: Guest) {
     (@one, @another) = (first.person(), second.person())
     turn_to(:pair)
-    Window.scroll_into_view("verdict")
+    pair_page.scroll_to_verdict()
   }
 
   <main class="book">
-    <div class="frontispiece">
-      <h1 tabindex="-1" autofocus>"The Almanac of {almanac.cycle.first_year}"</h1>
-      <Wheel almanac={almanac} lit={@lit} on.pick={turn_to_year(value)}/>
-      <p class="legend">
-        <span class="warm">"parted as friends"</span>
-        <span class="bitter">"parted badly"</span>
-      </p>
-    </div>
+    <Frontispiece
+      almanac={almanac}
+      chapter={@chapter}
+      shown={@shown}
+      people={[@one, @another]}
+      pair={@pair}
+      on.pick={turn_to_year(value)}
+    />
     <div id="pages" class="pages">
       <tabs.Tabs
         id="chapters"
@@ -133,3 +101,5 @@ pub view Book(almanac: Almanac, hero: Animal) {
     }
   </main>
 }
+
+pub fn scroll_to_pages() { Window.scroll_to("pages") }

@@ -37,6 +37,10 @@ pub view PairPage(
   </div>
 }
 
+pub fn focus_first_year() { Window.focus("first-year") }
+
+pub fn scroll_to_verdict() { Window.scroll_into_view("verdict") }
+
 view PersonFields(almanac: Almanac, edit person: Person, which: Str, id: HtmlName) {
   live animal = @person.animal(almanac.cycle)
 
