@@ -3,7 +3,7 @@ import icons { Icon }
 import widgets/dialog
 import ../guest_list
 import ../removals
-import ../rules/party { Guest, Obstacle, Party, Refusal, Removal }
+import ../rules/party { Guest, Party, Refusal, Removal }
 import ../rules/person { Person }
 import ../words/parties
 
@@ -42,57 +42,63 @@ pub view GuestEditor() {
   </div>
 }
 
-view UndoOffer(removal: Removal) {
-  var obstacle: Obstacle? = none
+// Why a change was refused, with the party as it was then, and any removal that was being undone.
+data Refused { reason: Text, party: Party, removal: Removal? = none }
 
-  // The reason is only shown while the party and the offer are as they were when it was given.
-  var refused: (Party, Removal)? = none
+// A reason may not be true once those have changed, as when room has been made, so it's only shown
+// while they're as they were.
+view ReasonWhileTrue(refused: Refused?, removal: Removal? = none) {
+  if refused is some(it) and it.party == guest_list.mine and it.removal == removal {
+    <Reason text={it.reason}/>
+  }
+}
+
+view UndoOffer(removal: Removal) {
+  var refused: Refused? = none
+
+  // Without "Skip", a refused removal would block those before it, and whoever was removed to make
+  // room would be the first to come back. So it outlasts the reason, until an "Undo" works.
+  live can_skip = @refused is not none
 
   fn undo() {
     guest_list.undo() catch e {
-      (@obstacle, @refused) = (e, (guest_list.mine, removal))
+      @refused = Refused { reason: parties.reason_not_undone(e), party: guest_list.mine, removal }
       Window.scroll_into_view("undo-offer")
       return
     }
 
-    @obstacle = none
+    @refused = none
   }
 
   <div id="undo-offer" class="undo-offer">
     <p class="who">"You removed "<bdi>{removal.guest.name}</bdi>"."</p>
-    // Without this, a refused removal would block those before it, and whoever was removed to
-    // make room would be the first to come back. The key stops a double click from skipping two.
-    if @obstacle is not none {
+    // The key stops a double click from skipping two.
+    if @can_skip {
       <button class="second" key={removal} on.click={removals.drop_latest()}>"Skip"</button>
     }
     <button class="second" on.click={undo()}>"Undo"</button>
-    if @obstacle is some(found) and @refused == (guest_list.mine, removal) {
-      <p class="refusal" role="alert">{parties.reason_not_undone(found)}</p>
-    }
+    <ReasonWhileTrue refused={@refused} removal={removal}/>
   </div>
 }
 
 view AddForm() {
   var typed = Person {}
-  var refusal: Refusal? = none
-
-  // A refusal may not be true of a party that has changed since, as when room has been made.
-  var refused_by = Party()
+  var refused: Refused? = none
 
   fn add() {
     guest_list.add(@typed) catch e {
-      (@refusal, @refused_by) = (e, guest_list.mine)
+      @refused = Refused { reason: parties.reason(e), party: guest_list.mine }
       return
     }
 
-    (@typed, @refusal) = (Person {}, none)
+    (@typed, @refused) = (Person {}, none)
     Window.focus("new-guest")
   }
 
   <form on.submit={add()}>
     <GuestFields typed={edit @typed} whose="New guest’s" id="new-guest"/>
     <button class="primary">"Add guest"</button>
-    if @refused_by == guest_list.mine { <Reason refusal={@refusal}/> }
+    <ReasonWhileTrue refused={@refused}/>
   </form>
 }
 
@@ -113,7 +119,7 @@ view Correction(seen: Guest, on.close) {
     <h2>"Correct a guest"</h2>
     <form on.submit={save()}>
       <GuestFields typed={edit @typed} whose="Corrected" id="corrected-guest"/>
-      <Reason refusal={@refusal}/>
+      if @refusal is some(found) { <Reason text={parties.reason(found)}/> }
       <footer>
         <button type="button" on.click={on.close()}>"Cancel"</button>
         <button class="primary">"Save"</button>
@@ -139,8 +145,6 @@ view GuestFields(edit typed: Person, whose: Str, id: HtmlName) {
   </label>
 }
 
-view Reason(refusal: Refusal?) {
-  if refusal is some(found) {
-    <p class="refusal" role="alert">{parties.reason(found)}</p>
-  }
+view Reason(text: Str) {
+  <p class="refusal" role="alert">{text}</p>
 }
