@@ -1,8 +1,8 @@
 // The friends whom every race is read for.
 import json { Json }
 import unicode
-import ./person { Person }
-import ./tale { Year, parse_year }
+import ./person { Person, parse_birth_year }
+import ./tale { Year }
 
 pub const most_guests = 12
 pub const longest_name = 30
@@ -12,7 +12,7 @@ pub Guest is Json
 
 // The guest as they would be typed into a form.
 pub fn Guest.person(self) -> Person {
-  claim result.name == @name and parse_year(result.year) == @year
+  claim result.name == @name and parse_birth_year(result.year) == @year
 
   Person { name: @name, year: "{@year}" }
 }
@@ -40,18 +40,20 @@ pub fn Party.new() -> Party {
 
 spec fn is_well_typed(typed: Person) -> Bool {
   name = unicode.trim(typed.name)
-  not name.is_empty() and unicode.grapheme_count(name) <= 30 and parse_year(typed.year) is not none
+  not name.is_empty()
+    and unicode.grapheme_count(name) <= 30
+    and parse_birth_year(typed.year) is not none
 }
 
 spec fn is_as_typed(guest: Guest, typed: Person) -> Bool {
-  guest.name == unicode.trim(typed.name) and guest.year == parse_year(typed.year)
+  guest.name == unicode.trim(typed.name) and guest.year == parse_birth_year(typed.year)
 }
 
 fn guest_from(typed: Person) -> Guest fails Refusal {
   name = unicode.trim(typed.name)
   if name.is_empty() { fail Refusal.no_name }
   if unicode.grapheme_count(name) > longest_name { fail Refusal.long_name }
-  Guest { name, year: parse_year(typed.year) else fail Refusal.bad_year }
+  Guest { name, year: parse_birth_year(typed.year) else fail Refusal.bad_year }
 }
 
 pub fn Party.add(edit self, typed: Person) fails Refusal {

@@ -3,12 +3,22 @@ import unicode
 import ./almanac { Almanac }
 import ./animals { Animal }
 import ./cycle { Cycle }
-import ./tale { Year, parse_year }
+import ./tale { Year }
 import ./verdicts { Verdict }
 
 pub data Person { name: Text = "", year: Text = "" }
 
-pub fn Person.animal(self, cycle: Cycle) -> Animal? { cycle.animal_of(try parse_year(@year)) }
+// A birth year has to be written in full, or someone born in '94 would be read as a Roman.
+pub fn parse_birth_year(text: Str) -> Year? {
+  // Each year has just one spelling, apart from the spaces around it.
+  claim every year: Year { (result == year) == (text.trim() == "{year}") }
+
+  digits = text.trim()
+  if digits.size != 4 { return none }
+  Year.of(try digits.parse_digits(10))
+}
+
+pub fn Person.animal(self, cycle: Cycle) -> Animal? { cycle.animal_of(try parse_birth_year(@year)) }
 
 // A name is optional, since an animal and a year will do. A name is never respelled, so to
 // begin a heading, pass "The".

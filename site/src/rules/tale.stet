@@ -8,16 +8,6 @@ pub type Year = Int where 1000 <= it <= 9999
 
 pub data Tale { year: Year, hero: Animal, seed: u32, moves: List<Move> = [] }
 
-// A birth year has to be written in full, or someone born in '94 would be read as a Roman.
-pub fn parse_year(text: Str) -> Year? {
-  // Each year has just one spelling, apart from the spaces around it.
-  claim every year: Year { (result == year) == (text.trim() == "{year}") }
-
-  digits = text.trim()
-  if digits.size != 4 { return none }
-  Year.of(try digits.parse_digits(10))
-}
-
 // A code looks like "2027-otter-48213-ride.elk-swim".
 pub fn Tale.code(self) -> Text {
   var code = "{@year}-{@hero.name}-{@seed}"
@@ -32,6 +22,8 @@ fn move_code(move: Move) -> Text {
   }
 }
 
+// An old link has to go on opening, so unlike a birth year, a race's year may have zeros before it.
+// Nobody types it, and the page never writes it that way.
 pub fn Tale.parse(code: Str) -> Tale? {
   parts = code.split('-').list()
   [year, hero, seed, ..] = parts else return none

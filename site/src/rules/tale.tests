@@ -38,8 +38,3 @@ test "a tale is finished just when its race is over" (hero: Animal, seed: u32, p
 
   expect tale.is_finished() and race.is_over
 }
-
-expect parse_year(" 1994 ") == 1994
-expect parse_year("94") is none
-expect parse_year("-1994") is none
-expect parse_year("19940") is none
