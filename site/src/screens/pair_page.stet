@@ -7,8 +7,8 @@ import ../rules/person { Pair, Person }
 import ../rules/traits
 import ../sharing
 import ../words/readings
+import ./trait_entry { TraitEntry }
 import ./verse { Citations }
-import ./year_page { TraitEntry }
 
 pub view PairPage(
   almanac: Almanac,

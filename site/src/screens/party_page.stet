@@ -10,11 +10,10 @@ import ../rules/gathering { Sketch }
 import ../rules/party { Guest, Party }
 import ../rules/seating
 import ../sharing
-import ../words/horoscopes
 import ../words/parties
 import ./guest_editor { GuestEditor }
 import ./link_notice { DamagedLinkNotice, LinkNotice }
-import ./year_page { TraitEntry }
+import ./trait_entry { TraitEntry }
 
 // The pair that was pressed. The party may be changed elsewhere meanwhile, so this has their names.
 pub type Bookmark { one: Text, another: Text }
@@ -116,12 +115,7 @@ view GuestEntry(almanac: Almanac, sketch: Sketch, on.cite: Int) {
         <p class="sign">"{sketch.guest.year} · Year of the {sketch.animal.title}"</p>
       </div>
     </header>
-    <TraitEntry
-      chronicle={almanac.chronicle}
-      found={sketch.known_for}
-      title={horoscopes.heading(sketch.known_for.quality)}
-      on.cite={on.cite(value)}
-    />
+    <TraitEntry chronicle={almanac.chronicle} found={sketch.known_for} on.cite={on.cite(value)}/>
   </article>
 }
 

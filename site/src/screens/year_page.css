@@ -5,10 +5,6 @@ h2 { margin: 0; font-size: clamp(1.5rem, 4vw, 2rem); line-height: 1.15; }
 .years li { margin: 0; }
 .summary { margin: 1rem 0 0; font-size: 1.15rem; font-style: italic; }
 
-.trait { margin-top: 0.9rem; }
-.trait h3 { margin: 0; overflow-wrap: anywhere; color: var(--rubric); font-size: 1.1rem; font-weight: 700; }
-.trait p { margin: 0; line-height: 1.35; }
-
 details { margin-top: 0.9rem; border: 0; border-top: 1px solid var(--edge); }
 summary { color: var(--haze); font-weight: 400; }
 summary::after { flex: none; }

@@ -2,11 +2,10 @@
 import ../art/faces { Portrait }
 import ../rules/almanac { Almanac }
 import ../rules/animals { Animal }
-import ../rules/chronicle { Chronicle }
-import ../rules/traits { Trait }
+import ../rules/traits
 import ../words/horoscopes
 import ../words/verses
-import ./verse { Citations }
+import ./trait_entry { TraitEntry }
 
 const leading_traits = 3
 
@@ -33,36 +32,14 @@ pub view YearPage(almanac: Almanac, animal: Animal, is_hero: Bool, on.cite: Int)
   </header>
   <p class="summary">"Those born in these years are {horoscopes.summary(@character[..@split])}."</p>
   for found in @character[..@split] key found.quality {
-    <TraitEntry
-      chronicle={almanac.chronicle}
-      found={found}
-      title={horoscopes.heading(found.quality)}
-      on.cite={on.cite(value)}
-    />
+    <TraitEntry chronicle={almanac.chronicle} found={found} on.cite={on.cite(value)}/>
   }
   if @split < @character.size {
     <details>
       <summary>"They are also {horoscopes.summary(@character[@split..])}"</summary>
       for found in @character[@split..] key found.quality {
-        <TraitEntry
-          chronicle={almanac.chronicle}
-          found={found}
-          title={horoscopes.heading(found.quality)}
-          on.cite={on.cite(value)}
-        />
+        <TraitEntry chronicle={almanac.chronicle} found={found} on.cite={on.cite(value)}/>
       }
     </details>
   }
-}
-
-pub view TraitEntry(chronicle: Chronicle, found: Trait, title: Str, on.cite: Int) {
-  <section class="trait">
-    <h3>{title}</h3>
-    <p>{horoscopes.horoscope(found.quality)}</p>
-    <Citations
-      chronicle={chronicle}
-      cited={traits.citations(chronicle, found)}
-      on.cite={on.cite(value)}
-    />
-  </section>
 }
