@@ -1,6 +1,6 @@
 // The party at a round table. Each ray of moons points between the two neighbors that it's about.
 import widgets/tooltips
-import ../rules/gathering { Sketch }
+import ../rules/gathering { Neighbors, Sketch }
 import ../words/parties
 import ./faces { Portrait }
 import ./wheel { point_at }
@@ -9,8 +9,8 @@ import ./wheel { point_at }
 const table_radius = 28.0
 const seat_radius = 39.5
 
-// `moons` has those between each seat and the next.
-pub view RoundTable(seated: List<Sketch>, moons: List<Int>) {
+// Both lists go clockwise from the top.
+pub view RoundTable(seated: List<Sketch>, neighbors: List<Neighbors>) {
   live share = 1.0 / F64(seated.size)
 
   <div class="round-table" class.roomy={seated.size <= 8} role="group" aria-label="The round table">
@@ -21,18 +21,17 @@ pub view RoundTable(seated: List<Sketch>, moons: List<Int>) {
       <circle class="halo" cx="50" cy="50" r="7"/>
       <circle class="lamp" cx="50" cy="50" r="5"/>
       <path class="smile" d="M47 49.4q0.9 1 1.9 0M51.1 49.4q0.9 1 1.9 0M49 51.9q1 0.8 2 0"/>
-      for seat, count in moons key seat {
-        (one, another) = (seated[seat].guest, seated[(seat + 1) % seated.size].guest)
+      for seat, pair in neighbors key seat {
         <g
           class="neighbors"
-          class.uneasy={parties.is_uneasy(count)}
+          class.uneasy={parties.is_uneasy(pair.moons)}
           role="img"
-          aria-label={parties.pair_with_moons(one.name, another.name, count)}
+          aria-label={parties.pair_with_moons(pair.one.name, pair.another.name, pair.moons)}
         >
           <path class="edge" d={arc(F64(seat) * @share, F64(seat + 1) * @share)}/>
           for i in 0..5 {
             (x, y) = point_at((F64(seat) + 0.5) * @share, 24.0 - 3.5 * F64(i))
-            <circle class="moon" class.full={i < count} cx={x} cy={y} r={1.45 - 0.08 * F64(i)}/>
+            <circle class="moon" class.full={i < pair.moons} cx={x} cy={y} r={1.45 - 0.08 * F64(i)}/>
           }
         </g>
       }

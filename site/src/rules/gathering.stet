@@ -63,3 +63,16 @@ fn freshest(character: [Trait], earlier: [Sketch]) -> Trait {
   character.first_where(it => earlier.all(sketch => sketch.known_for.quality != it.quality))
     else character[0]
 }
+
+// Two guests who sit side by side, and the moons between them.
+pub data Neighbors { one: Guest, another: Guest, moons: Int }
+
+// Each seat with the next, clockwise, and the last with the first. `moons` is in that order too.
+pub fn neighbors(seated: [Sketch], moons: [Int]) -> List<Neighbors> {
+  require moons.size == seated.size
+
+  List.filled_by(seated.size, seat => {
+    next = (seat + 1) % seated.size
+    Neighbors { one: seated[seat].guest, another: seated[next].guest, moons: moons[seat] }
+  })
+}

@@ -90,17 +90,16 @@ view PartyReading(almanac: Almanac, party: Party, on.cite: Int, on.pair: (Guest,
 view Seats(sketches: List<Sketch>, chart: Chart) {
   live seats = seating.seat(chart)
   live seated = @seats.map(guest => sketches[guest])
-  live moons = seating.between(chart, @seats)
+  live neighbors = gathering.neighbors(@seated, seating.between(chart, @seats))
 
   <section class="part">
     <h2>"The table"</h2>
-    <RoundTable seated={@seated} moons={@moons}/>
-    <p class="total">"{@moons.sum()} moons in all"</p>
-    for seat, count in @moons if parties.is_uneasy(count) key seat {
-      (one, another) = (@seated[seat].guest, @seated[(seat + 1) % @seated.size].guest)
+    <RoundTable seated={@seated} neighbors={@neighbors}/>
+    <p class="total">"{@neighbors.sum(pair => pair.moons)} moons in all"</p>
+    for seat, pair in @neighbors if parties.is_uneasy(pair.moons) key seat {
       <p class="uneasy">
-        <bdi>{one.name}</bdi>" and "<bdi>{another.name}</bdi>
-        " sit together with only {count.with_noun("moon", "moons")}."
+        <bdi>{pair.one.name}</bdi>" and "<bdi>{pair.another.name}</bdi>
+        " sit together with only {pair.moons.with_noun("moon", "moons")}."
       </p>
     }
   </section>
