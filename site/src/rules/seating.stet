@@ -92,11 +92,13 @@ data Run { guests: List<Int>, worth: Int }
 
 // A set of guests has a bit for each but the first, who is always at the top.
 type Waiting = Int where 0 <= it < 2048
-type Guest = Int where 1 <= it <= 11
 
-fn is_in(set: Waiting, guest: Guest) -> Bool { ((set >> (guest - 1)) & 1) == 1 }
+// The place in the party of any guest but the first.
+type GuestNumber = Int where 1 <= it <= 11
 
-fn without(set: Waiting, guest: Guest) -> Waiting { set & ~(1 << (guest - 1)) }
+fn is_in(set: Waiting, guest: GuestNumber) -> Bool { ((set >> (guest - 1)) & 1) == 1 }
+
+fn without(set: Waiting, guest: GuestNumber) -> Waiting { set & ~(1 << (guest - 1)) }
 
 fn all_but_the_first(chart: Chart) -> Waiting {
   require chart.moons.size >= 1

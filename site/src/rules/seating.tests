@@ -21,7 +21,8 @@ fn all_seatings(count: Int, begun: List<Int>) -> List<List<Int>> {
   found
 }
 
-// A slow model, from the ticket's words.
+// A slow model. The best seating has the best worst pair, then the most moons, and is the earliest
+// of any that still tie.
 fn seat_by_trying_all(chart: Chart) -> List<Int> {
   var best = List<Int>(), best_score = (0, 0)
   for seats in all_seatings(chart.moons.size, [0]) {

@@ -51,14 +51,14 @@ spec fn worth_by(
   best: [List<Run>],
   waiting: Waiting,
   last: Int,
-  next: Guest,
+  next: GuestNumber,
 ) -> Int {
   rest = without(waiting, next)
   if rest >= best.size or next >= best[rest].size { return 0 }
   counted(moons_of(chart, last, next), floor) + best[rest][next].worth
 }
 
-proof fn taking_a_guest_out(set: Waiting, guest: Guest) {
+proof fn taking_a_guest_out(set: Waiting, guest: GuestNumber) {
   require is_in(set, guest)
   claim without(set, guest) < set
   claim every other in 1..12 {
@@ -144,7 +144,7 @@ spec fn is_best_step(
   best: [List<Run>],
   waiting: Waiting,
   last: Int,
-  next: Guest,
+  next: GuestNumber,
   run: Run,
 ) -> Bool {
   next < chart.moons.size
@@ -164,7 +164,7 @@ proof fn no_rival_beats_the_best_step(
   best: [List<Run>],
   waiting: Waiting,
   last: Int,
-  next: Guest,
+  next: GuestNumber,
   run: Run,
   rival: List<Int>,
 ) {
@@ -190,7 +190,7 @@ proof fn the_best_step_makes_the_best_run(
   best: [List<Run>],
   waiting: Waiting,
   last: Int,
-  next: Guest,
+  next: GuestNumber,
   run: Run,
 ) {
   require best.size == waiting and are_best(chart, floor, best)
