@@ -14,6 +14,7 @@
   --edge: #343d6b;
   --haze: #aab1d6;
   --moonlight: #fbf1dc;
+  --ink: #2a2036;
   --gold: #f4c86a;
   --kind: #8fdcb2;
   --cruel: #ff9580;
@@ -25,9 +26,13 @@ h1, h2, h3 { font-weight: 500; }
 
 .second { border: 1px solid var(--edge); background: var(--dusk); color: var(--moonlight); }
 .second:hover { border-color: var(--gold); }
-button.primary { background: var(--gold); color: #2a2036; font-weight: 600; }
+button.primary { background: var(--gold); color: var(--ink); font-weight: 600; }
 button.primary:hover { background: #ffdb8a; }
 .buttons { display: flex; flex-wrap: wrap; justify-content: center; gap: 0.5rem; margin: 1rem 0 0; }
+
+/* A label with its text field. */
+.field { gap: 0.1rem; min-width: 0; color: var(--haze); font-size: 0.8rem; font-weight: 400; }
+.field input { width: 100%; min-width: 0; border-color: #a89673; background: #fffaf0; color: var(--ink); caret-color: currentColor; font-size: 1rem; }
 
 /* A notice may hold a whole link. */
 .toast > span { max-height: 40dvh; overflow-y: auto; overflow-wrap: anywhere; }

@@ -31,7 +31,13 @@ pub view RoundTable(seated: List<Sketch>, neighbors: List<Neighbors>) {
           <path class="edge" d={arc(F64(seat) * @share, F64(seat + 1) * @share)}/>
           for i in 0..5 {
             (x, y) = point_at((F64(seat) + 0.5) * @share, 24.0 - 3.5 * F64(i))
-            <circle class="moon" class.full={i < pair.moons} cx={x} cy={y} r={1.45 - 0.08 * F64(i)}/>
+            <circle
+              class="moon"
+              class.full={i < pair.moons}
+              cx={x}
+              cy={y}
+              r={1.45 - 0.08 * F64(i)}
+            />
           }
         </g>
       }

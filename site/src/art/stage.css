@@ -28,7 +28,7 @@
 .rank, .name, .cry, .emblem { position: absolute; border-radius: 1rem; font-size: clamp(0.6rem, var(--head) * 0.3, 0.75rem); line-height: 1.25; white-space: nowrap; pointer-events: none; }
 .rank, .cry { left: calc(50% + var(--size) * 42%); }
 .rank { top: 33%; min-width: 1.25em; padding: 0 0.15em; background: #111631b3; text-align: center; }
-.riding.hero .rank { left: calc(50% + 0.85em); top: auto; bottom: 84%; background: var(--gold); color: #2a2036; }
+.riding.hero .rank { left: calc(50% + 0.85em); top: auto; bottom: 84%; background: var(--gold); color: var(--ink); }
 .riding:not(.hero) .rank { display: none; }
 .landed .rank { left: 50%; top: 100%; translate: -50%; }
 .name { display: none; left: 50%; bottom: -10%; translate: -50%; padding: 0 0.35em; background: var(--night); }
@@ -38,10 +38,10 @@
 .riding:not(.hero, .landed) > .name { left: auto; right: 30%; bottom: -34%; translate: none; }
 .riding.hero > .name { left: calc(50% - 0.45em); bottom: 84%; }
 .landed > .name { bottom: 88%; }
-.hero > .name { background: var(--gold); color: #2a2036; font-weight: 700; }
+.hero > .name { background: var(--gold); color: var(--ink); font-weight: 700; }
 .riding.hero > .name::after { content: ""; position: absolute; left: calc(50% + 0.45em); top: 95%; translate: -50%; border: 0.3em solid transparent; border-top-color: var(--gold); border-bottom: 0; }
-.cry { bottom: 71%; padding: 0 0.35em; border-bottom-left-radius: 0; background: var(--cruel); color: #2a2036; font-weight: 700; }
-.emblem { display: grid; left: 68%; bottom: 74%; padding: 0.3rem; background: var(--kind); color: #2a2036; font-size: 1rem; }
+.cry { bottom: 71%; padding: 0 0.35em; border-bottom-left-radius: 0; background: var(--cruel); color: var(--ink); font-weight: 700; }
+.emblem { display: grid; left: 68%; bottom: 74%; padding: 0.3rem; background: var(--kind); color: var(--ink); font-size: 1rem; }
 .emblem.betrayal { background: var(--cruel); }
 
 @media (prefers-reduced-motion: no-preference) {

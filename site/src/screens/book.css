@@ -3,13 +3,13 @@
 .pages { scroll-margin-top: 0.5rem; }
 .pages :global([role="tablist"]) { gap: 0.2rem; margin: 0; padding: 0 0.8rem; border: 0; box-shadow: none; }
 .pages :global([role="tab"]) { padding: 0.5rem 1rem; border: 0; border-radius: 0.6rem 0.6rem 0 0; background: var(--dusk); box-shadow: none; color: var(--moonlight); }
-.pages :global([role="tab"][aria-selected="true"]) { background: var(--moonlight); color: #2a2036; }
+.pages :global([role="tab"][aria-selected="true"]) { background: var(--moonlight); color: var(--ink); }
 .onward { margin: 0.8rem 0 0; text-align: center; }
 
 /* On paper, the same names stand for inks. */
 .paper {
   --haze: #6a5c55; --edge: #d9c7a3; --kind: #1f7350; --cruel: #b23a26; --rubric: #9a3b22; --ring: #9a3b22; --sheet: var(--moonlight);
-  margin: 0; padding: 1.2rem 1.8rem 1.6rem; border-radius: 0.6rem; background: var(--moonlight); color: #2a2036;
+  margin: 0; padding: 1.2rem 1.8rem 1.6rem; border-radius: 0.6rem; background: var(--moonlight); color: var(--ink);
   outline: 1px solid var(--edge); outline-offset: -0.45rem;
 }
 

@@ -15,8 +15,6 @@
 
 form { display: grid; grid-template-columns: minmax(0, 1fr) 6rem auto; gap: 0.5rem; max-width: 30rem; margin: 0 auto; }
 form > * { align-self: end; margin: 0; }
-label { gap: 0.1rem; min-width: 0; color: var(--haze); font-size: 0.8rem; font-weight: 400; }
-input { width: 100%; min-width: 0; border-color: #a89673; background: #fffaf0; color: #2a2036; caret-color: currentColor; font-size: 1rem; }
 .refusal, footer { grid-column: 1 / -1; }
 .refusal { color: var(--cruel); line-height: 1.3; }
 

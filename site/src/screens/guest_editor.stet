@@ -130,11 +130,11 @@ view Correction(seen: Guest, on.close) {
 
 // The name has no maxlength, which would cut a pasted one short without saying why.
 view GuestFields(edit typed: Person, whose: Str, id: HtmlName) {
-  <label>
+  <label class="field">
     "Name"
     <input id={id} aria-label="{whose} name" autocomplete="off" value={edit @typed.name}/>
   </label>
-  <label>
+  <label class="field">
     "Birth year"
     <input
       aria-label="{whose} birth year"

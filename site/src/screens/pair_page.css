@@ -1,7 +1,5 @@
 .people { display: grid; grid-template-columns: 1fr 1fr; gap: 1.5rem; }
 .person { display: grid; grid-template-columns: auto minmax(0, 1fr); gap: 0.3rem 0.8rem; align-items: center; }
-.person label { gap: 0.1rem; min-width: 0; color: var(--haze); font-size: 0.8rem; font-weight: 400; }
-.person input { width: 100%; min-width: 0; border-color: #a89673; background: #fffaf0; color: #2a2036; caret-color: currentColor; font-size: 1rem; }
 .person .medallion { grid-area: 1 / 1 / 3; justify-self: center; }
 .sign { grid-area: 3 / 1 / 4 / 3; min-height: 1.3em; margin: 0; color: var(--rubric); font-size: 0.95rem; line-height: 1.3; }
 .unknown { width: var(--portrait); color: var(--gold); font-size: 2rem; line-height: var(--portrait); text-align: center; }

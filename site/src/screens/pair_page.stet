@@ -59,7 +59,7 @@ view PersonFields(almanac: Almanac, edit person: Person, which: Str, id: HtmlNam
         "Four digits, like 1994"
       }
     </p>
-    <label>
+    <label class="field">
       "Birth year"
       <input
         id={id}
@@ -69,7 +69,7 @@ view PersonFields(almanac: Almanac, edit person: Person, which: Str, id: HtmlNam
         value={edit @person.year}
       />
     </label>
-    <label>
+    <label class="field">
       "Name"
       <input
         aria-label="{which} person’s name"
