@@ -56,6 +56,20 @@ test "in a grudge, it's the one who was wronged who will never trust the other" 
     == ["Ana is driven", "II.7", "VI.7", "Bo is vengeful", "I.4", "III.6"]
 }
 
+test "the example in README.md says what it's said to" {
+  tab = open_tab("{known_race.fox_finished}#year1=1990&name1=Ana&year2=1989&name2=Bo")
+  expect tab.texts(css(".sign")) == ["Year of the Fox", "Year of the Boar"]
+  expect tab.count(css(".moons .full")) == 4 and tab.is_visible("Broken and Mended")
+  expect tab.texts(css(".forecast")) == [
+    "There will be one terrible quarrel. Then Bo will turn up with soup, Ana will open the door, "
+      + "and it will be better than before.",
+  ]
+
+  cited = tab.texts(css(".grounds .verse"))
+  expect cited.size == 4
+  expect cited[0] == "I.4 The Fox looked the Boar in the eye, there in the mud, and swam on."
+}
+
 test "two guests whose names differ only by a capital each get their own trait" {
   tab = fox_with(["Ana 1990", "ana 1989"])
   tab.click("Ana and ana, 4 moons")
